@@ -1,0 +1,33 @@
+// A pattern describes some molecules, and mentions only the sites that matter.
+import ./mixture { Place }
+
+pub type Link =
+  | free
+  | bound  // to any site, inside or outside the pattern
+  | to(Place)
+
+// What a pattern asks of one site. It asks nothing about a field that's none.
+pub data Test { site: Size, state: Size? = none, link: Link? = none }
+
+// One molecule of a pattern. Its tests are in the order of their sites.
+pub data Part { kind: Size, tests: List<Test> }
+
+// As in a mixture, a bond is recorded at both ends.
+pub data Pattern { parts: List<Part> = [] }
+
+pub fn Part.test_of(self, site: Size) -> Test? { @tests.first_where(test => test.site == site) }
+
+// Adds a test, or replaces the one for its site.
+pub fn Part.put(edit self, test: Test) {
+  @tests.retain(other => other.site != test.site)
+  @tests.insert(@tests.partition_point(other => other.site < test.site), test)
+}
+
+fn Part.set_link(edit self, site: Size, link: Link) {
+  @put(Test { ..(@test_of(site) else Test { site }), link })
+}
+
+pub fn Pattern.join(edit self, one: Place, other: Place) {
+  @parts[one.molecule].set_link(one.site, :to(other))
+  @parts[other.molecule].set_link(other.site, :to(one))
+}
