@@ -39,9 +39,9 @@ pub fn Mixture.new() -> Mixture { Mixture {} }
 
 pub fn Mixture.site(self, place: Place) -> Site { @molecules[place.molecule].sites[place.site] }
 
-// Adds a molecule that has a free site in each of these states.
-pub fn Mixture.add(edit self, kind: Size, states: [Size]) {
-  @molecules.push(Molecule { kind, sites: states.map(state => Site { state }) })
+// Adds a molecule whose sites are all free and in their first state.
+pub fn Mixture.add(edit self, kind: Size, site_count: Size) {
+  @molecules.push(Molecule { kind, sites: List.filled(site_count, Site {}) })
 }
 
 pub fn Mixture.bind(edit self, one: Place, other: Place) {

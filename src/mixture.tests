@@ -4,8 +4,8 @@ const dock = Place { molecule: 1, site: 0 }
 
 fn walker_and_track() -> Mixture {
   var mixture = Mixture()
-  mixture.add(0, [0, 0])
-  mixture.add(1, [2])
+  mixture.add(0, 2)
+  mixture.add(1, 1)
   mixture
 }
 

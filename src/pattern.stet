@@ -1,5 +1,6 @@
 // A pattern describes some molecules, and mentions only the sites that matter.
-import ./mixture { Place }
+import ./kinds { Kind }
+import ./mixture { Mixture, Place }
 
 pub type Link =
   | free
@@ -30,4 +31,33 @@ fn Part.set_link(edit self, site: Size, link: Link) {
 pub fn Pattern.join(edit self, one: Place, other: Place) {
   @parts[one.molecule].set_link(one.site, :to(other))
   @parts[other.molecule].set_link(other.site, :to(one))
+}
+
+pub spec fn Pattern.names(self, place: Place) -> Bool {
+  place.molecule < @parts.size
+    and any test in @parts[place.molecule].tests { test.site == place.site }
+}
+
+// A match of a pattern is a list of molecules, with one for each part. This returns where a place
+// in the pattern is in the mixture.
+pub fn locate(place: Place, molecules: [Size]) -> Place {
+  claim result.molecule == molecules[place.molecule] and result.site == place.site
+
+  Place { ..place, molecule: molecules[place.molecule] }
+}
+
+// Adds the molecules that the pattern describes. Where it's silent, a site is free and in its first
+// state.
+pub fn Pattern.add_to(self, edit mixture: Mixture, kinds: [Kind]) {
+  first = mixture.molecules.size
+  for molecule, part in @parts {
+    mixture.add(part.kind, kinds[part.kind].sites.size)
+    for test in part.tests {
+      place = Place { molecule: first + molecule, site: test.site }
+      if test.state is some(state) { mixture.set_state(place, state) }
+      some(:to(other)) = test.link else continue
+      partner = Place { ..other, molecule: first + other.molecule }
+      if partner < place { mixture.bind(partner, place) }
+    }
+  }
 }

@@ -1,5 +1,6 @@
 // Molecules and patterns for the other tests.
 import ./kinds { Kind }
+import ./mixture { Mixture }
 import ./notation
 import ./pattern { Pattern }
 
@@ -17,4 +18,10 @@ pub fn pattern_of(source: Str) -> Pattern {
   found = notation.read_pattern(edit input, sample_kinds())
   input.expect_end()
   found
+}
+
+pub fn mixture_of(source: Str) -> Mixture {
+  var mixture = Mixture()
+  pattern_of(source).add_to(edit mixture, sample_kinds())
+  mixture
 }

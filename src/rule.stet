@@ -1,0 +1,164 @@
+// A rule turns a match of its left side into a match of its right side.
+import ./mixture { Mixture, Place }
+import ./pattern { Link, Pattern, Test, locate }
+import ./pieces
+
+pub type Rate = F64 where it.is_finite() and it >= 0.0
+
+// The places are in the rule's left side.
+type Action = release(Place) | bind(Place, Place) | set_state(Place, Size)
+
+pub type Rule {
+  pub readonly name: Text,
+  pub readonly rate: Rate,
+  pub readonly left: Pattern,
+  // How many matches of the left side are one and the same match of the rule.
+  pub readonly symmetry: i128,
+  actions: List<Action>,
+}
+  claim every action in @actions { action.is_within(@left) }
+
+pub table RuleError   | message: Str {
+  different_molecules | "both sides need the same molecules, in the same order"
+  different_sites     | "a site's state or bond has to be given on both sides or on neither"
+  unknown_partner     | "[_] can only be on the right if it's on the left too"
+  too_symmetric       | "it has too many symmetries to count"
+}
+
+spec fn Action.is_within(self, left: Pattern) -> Bool {
+  match self {
+    :release(place) | :set_state(place, _) => left.names(place)
+    :bind(one, other) => left.names(one) and left.names(other)
+  }
+}
+
+fn mentions(test: Test) -> (Size, Bool, Bool) { (test.site, test.state is none, test.link is none) }
+
+fn check_sides(left: Pattern, right: Pattern) {
+  if left.parts.map(part => part.kind) != right.parts.map(part => part.kind) {
+    fail RuleError.different_molecules
+  }
+
+  for molecule, before in left.parts {
+    after = right.parts[molecule]
+    if before.tests.map(mentions) != after.tests.map(mentions) { fail RuleError.different_sites }
+    for at, test in after.tests {
+      if test.link == :bound and before.tests[at].link != :bound { fail RuleError.unknown_partner }
+    }
+  }
+}
+
+// Releases come first, so that a site is free by the time that it takes a new partner.
+fn actions_between(left: Pattern, right: Pattern) -> List<Action> {
+  claim every action in result { action.is_within(left) }
+
+  var releases = List<Action>(), others = List<Action>(), first_ends = Set<Place>()
+  for molecule, part in left.parts {
+    invariant every action in releases + others { action.is_within(left) }
+    invariant every end in first_ends { left.names(end) }
+
+    for at, before in part.tests {
+      invariant every action in releases + others { action.is_within(left) }
+      invariant every end in first_ends { left.names(end) }
+
+      after = right.parts[molecule].tests[at]
+      place = Place { molecule, site: before.site }
+      if after.state != before.state and after.state is some(state) {
+        others.push(:set_state(place, state))
+      }
+
+      if after.link == before.link { continue }
+      if before.link != :free { releases.push(:release(place)) }
+      some(:to(other)) = after.link else continue
+      if first_ends.has(other) { others.push(:bind(other, place)) } else { first_ends.add(place) }
+    }
+  }
+
+  releases + others
+}
+
+fn renumbered(test: Test, side: Size) -> Test {
+  link: Link? = match test.link {
+    some(:to(other)) => :to(Place { ..other, site: 2 * other.site + side })
+    else => test.link
+  }
+
+  Test { site: 2 * test.site + side, state: test.state, link }
+}
+
+// Puts both sides on the same parts, the left on even sites and the right on odd ones. A symmetry
+// of the result is a symmetry of both sides at once, and so of the rule.
+fn overlay(left: Pattern, right: Pattern) -> Pattern {
+  var both = copy left
+  for molecule, edit part in both.parts {
+    part.tests = part.tests.map(test => renumbered(test, side: 0))
+    for test in right.parts[molecule].tests { part.put(renumbered(test, side: 1)) }
+  }
+
+  both
+}
+
+pub fn Rule.new(name: Str, left: Pattern, right: Pattern, rate: Rate) -> Rule {
+  claim if succeeds { result.left == left }
+
+  check_sides(left, right)
+  symmetry = pieces.symmetry(overlay(left, right)) else fail RuleError.too_symmetric
+  Rule { name, rate, left, symmetry, actions: actions_between(left, right) }
+}
+
+// Whether the rule names this site of the mixture, when it's matched to these molecules.
+spec fn Rule.names(self, molecules: [Size], place: Place) -> Bool {
+  any at in 0..molecules.size {
+    molecules[at] == place.molecule and @left.names(Place { molecule: at, site: place.site })
+  }
+}
+
+// Rewrites a match of the left side, and returns the sites that it changed.
+pub fn Rule.fire(self, edit mixture: Mixture, molecules: [Size]) -> List<Place> {
+  claim mixture.has_molecules_of(old mixture)
+
+  // A site that the rule doesn't name keeps its state. It keeps its bond too, except that it may
+  // lose one to a site that the rule names.
+  claim every place: Place {
+    @names(molecules, place) or mixture.state_at(place) == (old mixture).state_at(place)
+  }
+
+  claim every place: Place {
+    before = (old mixture).partner_at(place)
+    after = mixture.partner_at(place)
+    @names(molecules, place)
+      or after == before
+      or (after is none and before is some(partner) and @names(molecules, partner))
+  }
+
+  // No change goes unreported, which the match counts rely on.
+  claim every place: Place {
+    result.has(place)
+      or (mixture.state_at(place) == (old mixture).state_at(place)
+        and mixture.partner_at(place) == (old mixture).partner_at(place))
+  }
+
+  var changed = List<Place>()
+  for action in @actions {
+    match action {
+      :release(named) => {
+        place = locate(named, molecules)
+        partner = mixture.site(place).partner else continue  // Its other end was released first.
+        mixture.release(place)
+        changed.extend([place, partner])
+      }
+      :bind(one, other) => {
+        ends = [locate(one, molecules), locate(other, molecules)]
+        mixture.bind(ends[0], ends[1])
+        changed.extend(ends)
+      }
+      :set_state(named, state) => {
+        place = locate(named, molecules)
+        mixture.set_state(place, state)
+        changed.push(place)
+      }
+    }
+  }
+
+  changed
+}

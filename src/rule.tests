@@ -1,0 +1,55 @@
+import ./samples { mixture_of, pattern_of }
+
+fn rule_of(source: Str) -> Rule {
+  (left, some(right)) = source.cut_text("->") else panic("a rule has an arrow")
+  Rule("sample", pattern_of(left), pattern_of(right), 1.0)
+}
+
+// Fires a rule on the first molecules of a mixture.
+fn fired(source: Str, start: Str) -> Mixture {
+  rule = rule_of(source)
+  var mixture = mixture_of(start)
+  _ = rule.fire(edit mixture, List.filled_by(rule.left.parts.size, at => Size(at)))
+  mixture
+}
+
+test "a rule binds, and leaves other sites alone" {
+  expect fired("A(x[.]), B(x[.]) -> A(x[1]), B(x[1])", `A(y[2], s{p}), B(), B(y[2])`)
+    == mixture_of(`A(x[1], y[2], s{p}), B(x[1]), B(y[2])`)
+}
+
+test "a rule releases a bond, whether or not it names the other end" {
+  rule = each("A(x[1]), B(x[1]) -> A(x[.]), B(x[.])", "A(x[_]) -> A(x[.])")
+  expect fired(rule, "A(x[1], y[2]), B(x[1], y[2])") == mixture_of("A(y[2]), B(y[2])")
+}
+
+test "a rule changes a state without touching that site's bond" {
+  expect fired(`A(s{u}) -> A(s{p})`, "A(s[1]), B(s[1])") == mixture_of(`A(s{p}[1]), B(s[1])`)
+}
+
+test "two bonds swap partners in one firing" {
+  before = "A(x[1]), A(x[2]), B(x[1]), B(x[2])"
+  after = "A(x[1]), A(x[2]), B(x[2]), B(x[1])"
+  expect fired("{before} -> {after}", before) == mixture_of(after)
+}
+
+test "two sites with unnamed partners may turn out to hold each other" {
+  pair = "A(x[1]), B(x[1])"
+  expect fired("A(x[_]), B(x[_]) -> A(x[.]), B(x[.])", pair) == mixture_of("A(), B()")
+  expect fired("A(x[_]), B(x[_]) -> {pair}", pair) == mixture_of(pair)
+}
+
+test "a rule is symmetric only where both sides are, in the same way" {
+  expect rule_of("A(x[.]), A(x[.]) -> A(x[1]), A(x[1])").symmetry == 2
+  expect rule_of("A(x[1]), A(x[1]) -> A(x[.]), A(x[.])").symmetry == 2
+  expect rule_of(`A(s{u}), A(s{u}) -> A(s{p}), A(s{u})`).symmetry == 1
+  expect rule_of(
+    "A(x[1]), A(x[1]), A(x[2]), A(x[2]) -> A(x[1]), A(x[2]), A(x[1]), A(x[2])"
+  ).symmetry == 4
+}
+
+expect rule_of("A(), B() -> A()") fails :different_molecules
+expect rule_of("A(), B() -> B(), A()") fails :different_molecules
+expect rule_of("A() -> A(x[.])") fails :different_sites
+expect rule_of(`A(s[.]) -> A(s{p}[.])`) fails :different_sites
+expect rule_of("A(x[.]) -> A(x[_])") fails :unknown_partner
