@@ -5,6 +5,7 @@ import ./mixture { Place }
 import ./pattern { Link, Part, Pattern, Test }
 
 pub const name_bytes = ascii_set_where(c => c is 'a'..='z' | 'A'..='Z' | '0'..='9' | '_')
+const number_bytes = ascii_set_where(c => name_bytes.has(c) or c is '.' | '+' | '-')
 
 // A word, and where it starts in the source.
 pub data Word { text: Text, offset: Size }
@@ -15,10 +16,19 @@ type BondEnd { label: Word, place: Place }
 pub fn scanner(source: Str) -> Scanner { scan.new(source, scan.Comments { line: "#" }) }
 
 // The word is empty if none of these bytes comes next.
-pub fn read_word(edit input: Scanner, bytes: AsciiSet) -> Word {
+fn read_word(edit input: Scanner, bytes: AsciiSet) -> Word {
   _ = input.skip_to_token()
   offset = input.offset()
   Word { text: input.eat_while(bytes), offset }
+}
+
+// This takes letters too, so that `10x` is one bad number and not the number 10.
+pub fn read_number(edit input: Scanner) -> Word { read_word(edit input, number_bytes) }
+
+pub fn read_count(edit input: Scanner) -> Size {
+  word = read_number(edit input)
+  if word.text.to_int() is some(number) and Size.of(number) is some(count) { return count }
+  fail input.error_at(word.offset, "expected a number of copies, such as 100")
 }
 
 fn read_name(edit input: Scanner, noun: Str) -> Word {

@@ -1,0 +1,108 @@
+// Reads a model: its molecules, what there is at the start, its rules and the shapes to count.
+import scan { Scanner }
+import ./kinds { Kind }
+import ./mixture { Mixture }
+import ./notation { name_bytes, read_count, read_new_name, read_number, read_pattern }
+import ./pattern { Pattern }
+import ./pieces { Piece }
+import ./rule { Rate, Rule }
+
+pub data Start { copies: Size, contents: Pattern }
+pub data Shape { name: Text, piece: Piece }
+
+pub data Model {
+  kinds: List<Kind> = [],
+  starts: List<Start> = [],
+  rules: List<Rule> = [],
+  shapes: List<Shape> = [],
+}
+
+pub fn parse(source: Str) -> Model {
+  var model = Model {}, input = notation.scanner(source)
+  while input.skip_to_token() is not none {
+    offset = input.offset()
+    match input.eat_while(name_bytes) {
+      "molecule" => model.kinds.push(notation.read_kind(edit input, model.kinds))
+      "start" => model.read_start(edit input)
+      "rule" => model.read_rule(edit input)
+      "shape" => model.read_shape(edit input)
+      else => fail input.error_at(offset, "expected molecule, start, rule or shape")
+    }
+  }
+
+  model
+}
+
+fn Model.read_start(edit self, edit input: Scanner) {
+  copies = read_count(edit input)
+  _ = input.skip_to_token()
+  offset = input.offset()
+  contents = read_pattern(edit input, @kinds)
+  if contents.parts.any(part => part.tests.any(test => test.link == :bound)) {
+    fail input.error_at(offset, "a starting bond needs a number, and can't be [_]")
+  }
+
+  @starts.push(Start { copies, contents })
+}
+
+fn read_rate(edit input: Scanner) -> Rate {
+  word = read_number(edit input)
+  if word.text.to_float() is some(number) and Rate.of(number) is some(rate) { return rate }
+  fail input.error_at(word.offset, "expected a rate of 0 or more, such as 2.5 or 1e-3")
+}
+
+fn Model.read_rule(edit self, edit input: Scanner) {
+  name = read_new_name(edit input, "rule", @rules.map(known => known.name))
+  input.expect_token(":")
+  left = read_pattern(edit input, @kinds)
+  is_reversible = input.eat_token("<->")
+  if not is_reversible { input.expect_token("->") }
+  right = read_pattern(edit input, @kinds)
+  input.expect_token("@")
+  @read_direction(edit input, name, left, right)
+
+  if is_reversible {
+    if not input.eat_token(",") { fail input.error("expected ',' and the reverse rule's rate") }
+    @read_direction(edit input, notation.Word { ..name, text: "{name.text}.reverse" }, right, left)
+  }
+}
+
+// Reads a rate, and adds the rule that goes from `left` to `right` at that rate.
+fn Model.read_direction(
+  edit self,
+  edit input: Scanner,
+  name: notation.Word,
+  left: Pattern,
+  right: Pattern,
+) {
+  rate = read_rate(edit input)
+  added = Rule(name.text, left, right, rate) catch e {
+    fail input.error_at(name.offset, "in rule {name.text}, {e.message}")
+  }
+
+  @rules.push(added)
+}
+
+fn Model.read_shape(edit self, edit input: Scanner) {
+  name = read_new_name(edit input, "shape", @shapes.map(known => known.name))
+  if name.text == "time" {
+    fail input.error_at(name.offset, "time is the first column's name")
+  }
+
+  input.expect_token(":")
+  [piece] = pieces.split(read_pattern(edit input, @kinds)) else fail input.error_at(
+    name.offset,
+    "the molecules of shape {name.text} aren't all joined by bonds",
+  )
+
+  @shapes.push(Shape { name: name.text, piece })
+}
+
+pub fn Model.starting_mixture(self) -> Mixture {
+  var mixture = Mixture()
+  for start in @starts {
+    for _ in 0..start.copies { start.contents.add_to(edit mixture, @kinds) }
+  }
+
+  mixture
+}

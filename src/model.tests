@@ -1,0 +1,51 @@
+import ./samples { mixture_of }
+
+const molecules = `molecule A(x, y, s{u, p}) molecule B(x, y, s{u, p})`
+const docking = "rule dock: A(x[.]), B(x[.]) <-> A(x[1]), B(x[1]) @ 1e-3, 2.5"
+
+fn model_of(statements: Str) -> Model { parse("{molecules}\n{statements}") }
+
+fn error_in(statements: Str) -> Text {
+  _ = model_of(statements) catch e { return "{e.line}:{e.column}: {e.message}" }
+  "accepted"
+}
+
+test "molecules start in the order that they're listed" {
+  model = model_of("start 2 A(x[1]), B(y[1])  # a comment\nstart 0 B()\n" + `start 1 A(s{p})`)
+  expect model.starting_mixture() == mixture_of(`A(x[1]), B(y[1]), A(x[2]), B(y[2]), A(s{p})`)
+}
+
+test "a reversible rule is two rules" {
+  rules = model_of(docking).rules
+  expect rules.map(rule => (rule.name, F64(rule.rate))) == [("dock", 0.001), ("dock.reverse", 2.5)]
+  expect rules[1].left == samples.pattern_of("A(x[1]), B(x[1])")
+}
+
+test "a bad number is refused" {
+  expect error_in("rule r: A() -> A() @ {each("-1", "1e999", "nan", "inf", "2x", "")}")
+    == "2:22: expected a rate of 0 or more, such as 2.5 or 1e-3"
+  expect error_in("start {each("-1", "1.5", "99999999999999999999")} A()")
+    == "2:7: expected a number of copies, such as 100"
+}
+
+test "a mistake in a statement is pointed out" {
+  expect error_in("rules") == "2:1: expected molecule, start, rule or shape"
+  expect error_in("{docking}\n{docking}") == "3:6: there's already a rule named dock"
+  expect error_in("rule r: A() <-> A() @ 1") == "2:24: expected ',' and the reverse rule's rate"
+  expect error_in("rule r: A(x[_]) <-> A(x[.]) @ 1, 1")
+    == "2:6: in rule r.reverse, [_] can only be on the right if it's on the left too"
+  expect error_in("shape s: A(), B()") == "2:7: the molecules of shape s aren't all joined by bonds"
+  expect error_in("shape time: A()") == "2:7: time is the first column's name"
+}
+
+test "a damaged model is read or refused, without a panic" (position: u16, new_byte: Ascii?) {
+  var source = copy "{molecules} start 2 A(x[1]), B(y[1]) {docking} shape s: A(x[_])".bytes
+  at = Int(position) % source.size
+  if new_byte is some(byte) { source[at] = byte } else { source.truncate(at) }
+  model = parse(source.utf8_lossy()) catch _ { return }
+  _ = model.starting_mixture()
+}
+
+test "a starting bond needs a partner" {
+  expect error_in("start 1 A(x[_])") == "2:9: a starting bond needs a number, and can't be [_]"
+}
