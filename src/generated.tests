@@ -1,0 +1,66 @@
+// Random mixtures and rules. They're small, and mostly of one kind of molecule, so that matches
+// often overlap and are often symmetric.
+import random { Rng }
+import ./mixture { Mixture, Place }
+import ./pattern { Link, Part, Pattern, Test }
+import ./samples
+
+pub data Sides { left: Pattern, right: Pattern }
+
+// Returns parts whose tests only say what's mentioned, and not yet how.
+fn outline(edit rng: Rng, size: Int, mention_chance: F64) -> Pattern {
+  var parts = List<Part>()
+  for _ in 0..size {
+    var tests = List<Test>()
+    for site in 0..3 {
+      state: Size? = if site == 2 and rng.chance(mention_chance) { 0 } else { none }
+      link: Link? = if rng.chance(mention_chance) { :free } else { none }
+      if state is not none or link is not none { tests.push(Test { site, state, link }) }
+    }
+
+    parts.push(Part { kind: if rng.chance(0.2) { 1 } else { 0 }, tests })
+  }
+
+  Pattern { parts }
+}
+
+// Chooses the states, and joins some of the free sites in pairs.
+fn filled_in(edit rng: Rng, take draft: Pattern) -> Pattern {
+  var free = List<Place>()
+  for molecule, edit part in draft.parts {
+    for edit test in part.tests {
+      if test.state is not none { test.state = Size(rng.below(2)) }
+      if test.link == :free { free.push(Place { molecule, site: test.site }) }
+    }
+  }
+
+  rng.shuffle(edit free)
+  for pair in free.chunks(2) {
+    if pair is [one, other] and rng.chance(0.5) { draft.join(one, other) }
+  }
+
+  draft
+}
+
+pub fn random_sides(edit rng: Rng) -> Sides {
+  size = rng.between(1, 4)
+  var left = outline(edit rng, size, mention_chance: 0.4), right = copy left
+  for molecule, edit part in left.parts {
+    for at, edit test in part.tests {
+      if test.link is none or not rng.chance(0.15) { continue }
+      test.link = :bound
+      if rng.chance(0.5) { right.parts[molecule].tests[at].link = :bound }
+    }
+  }
+
+  Sides { left: filled_in(edit rng, left), right: filled_in(edit rng, right) }
+}
+
+// The mixture has a copy of `planted`, since a large pattern seldom matches by chance.
+pub fn random_mixture(edit rng: Rng, planted: Pattern) -> Mixture {
+  var mixture = Mixture()
+  planted.add_to(edit mixture, samples.sample_kinds())
+  others = outline(edit rng, 6 - planted.parts.size, mention_chance: 0.8)
+  filled_in(edit rng, others).add_to(edit mixture, samples.sample_kinds())
+  mixture
+}

@@ -1,0 +1,61 @@
+// Matches the form of a connected piece to the mixture. It has at most one match at each root.
+import ./mixture { Mixture, Place, Site }
+import ./pattern { Pattern, Test }
+
+// A bond to a part that has no molecule yet adds that part's molecule to the match.
+fn passes(test: Test, site: Site, edit molecules: List<Size>) -> Bool {
+  if test.state is some(state) and state != site.state { return false }
+
+  match test.link {
+    none => true
+    some(:free) => site.partner is none
+    some(:bound) => site.partner is not none
+    some(:to(other)) => {
+      partner = site.partner else return false
+      if other.molecule == molecules.size {
+        if molecules.has(partner.molecule) { return false }
+        molecules.push(partner.molecule)
+      }
+
+      partner == pattern.locate(other, molecules)
+    }
+  }
+}
+
+// Returns a different molecule for each part of the form, starting with the root.
+pub fn match_at(form: Pattern, mixture: Mixture, root: Size) -> List<Size>? {
+  var molecules: List<Size> = [root]
+  for at, part in form.parts {
+    molecule = mixture.molecules[molecules[at]]
+    if molecule.kind != part.kind { return none }
+    for test in part.tests {
+      if not passes(test, molecule.sites[test.site], edit molecules) { return none }
+    }
+  }
+
+  molecules
+}
+
+// Returns a site of this part, and the earlier part that it's bound to.
+fn step_toward_root(form: Pattern, part: Size) -> (Size, Size) {
+  for test in form.parts[part].tests {
+    if test.link is some(:to(other)) and other.molecule < part {
+      return (test.site, other.molecule)
+    }
+  }
+
+  panic("each part of a form but its root was reached from an earlier one")
+}
+
+// Returns the only root at which a match could have this molecule as this part, if there is one.
+pub fn possible_root(form: Pattern, mixture: Mixture, part: Size, molecule: Size) -> Size? {
+  var at = part, reached = molecule
+  while at > 0 {
+    if mixture.molecules[reached].kind != form.parts[at].kind { return none }
+    (site, earlier) = step_toward_root(form, at)
+    reached = (try mixture.site(Place { molecule: reached, site }).partner).molecule
+    at = earlier
+  }
+
+  reached
+}

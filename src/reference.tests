@@ -1,0 +1,60 @@
+// Slow and obvious versions of matching and rewriting, which share no logic with the real ones.
+import ./mixture { Molecule, Place }
+import ./pattern { Pattern }
+
+pub fn is_match(wanted: Pattern, graph: [Molecule], chosen: [Size]) -> Bool {
+  if chosen.size != wanted.parts.size or Set.of(chosen).size != chosen.size { return false }
+
+  for at, part in wanted.parts {
+    if graph[chosen[at]].kind != part.kind { return false }
+    for test in part.tests {
+      site = graph[chosen[at]].sites[test.site]
+      has_link = match test.link {
+        none => true
+        some(:free) => site.partner is none
+        some(:bound) => site.partner is not none
+        some(:to(end)) => site.partner == Place { molecule: chosen[end.molecule], site: end.site }
+      }
+
+      if not has_link or (test.state is not none and test.state != site.state) { return false }
+    }
+  }
+
+  true
+}
+
+// Tries every molecule for every part. The matches are sorted.
+pub fn all_matches(wanted: Pattern, graph: [Molecule]) -> List<List<Size>> {
+  var choices: List<List<Size>> = [[]]
+  for _ in wanted.parts {
+    choices = choices.flat_map(chosen => List.filled_by(graph.size, next => chosen + [Size(next)]))
+  }
+
+  choices.filter(chosen => is_match(wanted, graph, chosen))
+}
+
+// Makes the chosen molecules look like a rule's right side, and drops each bond that lost an end.
+pub fn rewritten(graph: [Molecule], right: Pattern, chosen: [Size]) -> List<Molecule> {
+  var next = copy graph
+  for at, part in right.parts {
+    for test in part.tests {
+      edit site = next[chosen[at]].sites[test.site]
+      if test.state is some(state) { site.state = state }
+      if test.link == :free { site.partner = none }
+      if test.link is some(:to(end)) {
+        site.partner = Place { molecule: chosen[end.molecule], site: end.site }
+      }
+    }
+  }
+
+  for molecule in 0..next.size {
+    for site in 0..next[molecule].sites.size {
+      end = next[molecule].sites[site].partner else continue
+      if next[end.molecule].sites[end.site].partner != Place { molecule, site } {
+        next[molecule].sites[site].partner = none
+      }
+    }
+  }
+
+  next
+}
