@@ -2,7 +2,10 @@
 // often overlap and are often symmetric.
 import random { Rng }
 import ./mixture { Mixture, Place }
+import ./model { Model, Shape, Start }
 import ./pattern { Link, Part, Pattern, Test }
+import ./pieces
+import ./rule { Rule }
 import ./samples
 
 pub data Sides { left: Pattern, right: Pattern }
@@ -56,11 +59,39 @@ pub fn random_sides(edit rng: Rng) -> Sides {
   Sides { left: filled_in(edit rng, left), right: filled_in(edit rng, right) }
 }
 
+fn bystanders(edit rng: Rng, planted: Pattern) -> Pattern {
+  others = outline(edit rng, 6 - planted.parts.size, mention_chance: 0.8)
+  filled_in(edit rng, others)
+}
+
 // The mixture has a copy of `planted`, since a large pattern seldom matches by chance.
 pub fn random_mixture(edit rng: Rng, planted: Pattern) -> Mixture {
   var mixture = Mixture()
   planted.add_to(edit mixture, samples.sample_kinds())
-  others = outline(edit rng, 6 - planted.parts.size, mention_chance: 0.8)
-  filled_in(edit rng, others).add_to(edit mixture, samples.sample_kinds())
+  bystanders(edit rng, planted).add_to(edit mixture, samples.sample_kinds())
   mixture
+}
+
+// Random rules, and some simple ones that keep the mixture moving.
+pub fn random_rules(edit rng: Rng) -> List<Sides> {
+  var rules = List.filled_by(3, _ => random_sides(edit rng))
+  for (one, other) in [(`A(s{u})`, `A(s{p})`), ("A(x[.]), A(y[.])", "A(x[1]), A(y[1])")] {
+    (left, right) = (samples.pattern_of(one), samples.pattern_of(other))
+    rules.extend([Sides { left, right }, Sides { left: right, right: left }])
+  }
+
+  rules
+}
+
+// The model's shapes are what its rules make.
+pub fn random_model(edit rng: Rng, rules: [Sides]) -> Model {
+  planted = rules[0].left
+  Model {
+    kinds: samples.sample_kinds(),
+    starts: [planted, bystanders(edit rng, planted)].map(contents => Start { copies: 1, contents }),
+    rules: rules.map(sides => Rule("random", sides.left, sides.right, 1.0)),
+    shapes: rules
+      .flat_map(sides => pieces.split(sides.right))
+      .map(piece => Shape { name: "made", piece }),
+  }
 }

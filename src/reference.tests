@@ -1,6 +1,6 @@
 // Slow and obvious versions of matching and rewriting, which share no logic with the real ones.
 import ./mixture { Molecule, Place }
-import ./pattern { Pattern }
+import ./pattern { Pattern, Test }
 
 pub fn is_match(wanted: Pattern, graph: [Molecule], chosen: [Size]) -> Bool {
   if chosen.size != wanted.parts.size or Set.of(chosen).size != chosen.size { return false }
@@ -57,4 +57,22 @@ pub fn rewritten(graph: [Molecule], right: Pattern, chosen: [Size]) -> List<Mole
   }
 
   next
+}
+
+fn tests_on(side: Pattern, at: Size, chosen: [Size]) -> List<Test> {
+  var tests = copy side.parts[at].tests
+  for edit test in tests {
+    if edit test.link is some(:to(end)) { end.molecule = chosen[end.molecule] }
+  }
+
+  tests
+}
+
+// Two matches are the same if they ask the same of each molecule, and do the same to it.
+pub fn distinct_matches(left: Pattern, right: Pattern, graph: [Molecule]) -> i128 {
+  roles = all_matches(left, graph).map(chosen => List.filled_by(graph.size, molecule => {
+    chosen.find(molecule).map(at => (tests_on(left, at, chosen), tests_on(right, at, chosen)))
+  }))
+
+  Set.of(roles).size
 }

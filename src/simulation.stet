@@ -1,0 +1,82 @@
+// Fires a model's rules at random, by Gillespie's direct method.
+import random { Rng }
+import ./mixture { Mixture, Place }
+import ./model { Model }
+import ./tally { Tally, Tracked }
+
+pub data Firing { time: F64, rule: Size, molecules: List<Size>, changed: List<Place> }
+
+pub table Overflow | message: Str {
+  matches          | "a rule has too many matches to count"
+  rates            | "the rates times the matches add up to too large a number"
+}
+
+type Upcoming { time: F64, rule: Size }
+
+pub type Simulation {
+  pub readonly model: Model,
+  pub readonly mixture: Mixture,
+  tally: Tally,
+  left_sides: List<Tracked>,
+  shapes: List<Tracked>,
+  counts: List<i128> = [],
+  rng: Rng,
+  // This is drawn as soon as the last firing is done, so that pausing a run doesn't change it.
+  upcoming: Upcoming? = none,
+}
+
+pub fn Simulation.new(take model: Model, seed: u64) -> Simulation {
+  mixture = model.starting_mixture()
+  var tally = Tally()
+  left_sides = model.rules.map(rule => tally.track(rule.left, mixture))
+  shapes = model.shapes.map(shape => tally.track(shape.piece.form, mixture))
+  var created = Simulation { model, mixture, tally, left_sides, shapes, rng: random.new(seed) }
+  created.plan_after(0.0)
+  created
+}
+
+// Each match is found once for each symmetry.
+fn Simulation.distinct_count(self, tracked: Tracked, symmetry: i128) -> i128 {
+  require @counts[tracked.term_id] % symmetry == 0
+
+  @counts[tracked.term_id] / symmetry
+}
+
+pub fn Simulation.match_count(self, rule: Size) -> i128 {
+  @distinct_count(@left_sides[rule], @model.rules[rule].symmetry)
+}
+
+pub fn Simulation.shape_count(self, shape: Size) -> i128 {
+  @distinct_count(@shapes[shape], @model.shapes[shape].piece.symmetry)
+}
+
+// How often the rule would fire in a unit of time, if its matches stayed as they are.
+pub fn Simulation.activity(self, rule: Size) -> F64 {
+  @model.rules[rule].rate * F64(@match_count(rule))
+}
+
+fn Simulation.plan_after(edit self, now: F64) {
+  @counts = @tally.counts() else fail Overflow.matches
+  activities = List.filled_by(@model.rules.size, rule => @activity(rule))
+  total = activities.sum()
+  if not total.is_finite() { fail Overflow.rates }
+
+  wait = -(1.0 - @rng.float()).ln() / total
+  @upcoming = @rng.weighted(activities).map(rule => Upcoming { time: now + wait, rule })
+}
+
+// Fires the next rule, unless that would be after the deadline or no rule can fire.
+pub fn Simulation.fire_by(edit self, deadline: F64) -> Firing? {
+  Upcoming { time, rule } = try @upcoming
+  if time > deadline { return none }
+
+  molecules = @tally.draw(@left_sides[rule], @mixture, edit @rng)
+  changed = @model.rules[rule].fire(edit @mixture, molecules)
+  @tally.update(@mixture, changed)
+  @plan_after(time)
+  Firing { time, rule, molecules, changed }
+}
+
+pub fn Simulation.run_until(edit self, deadline: F64) {
+  while @fire_by(deadline) is not none {}
+}
