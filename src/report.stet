@@ -1,0 +1,26 @@
+// Writes out the counts of a run.
+import printf
+import ./simulation { Simulation }
+
+// Twelve digits hide rounding errors, such as the one in 0.30000000000000004.
+fn number_text(number: F64) -> Text { printf.format_double(number, 'g', 12) }
+
+// Runs the simulation, and passes on each line of a CSV as soon as it's known. No cell needs
+// quotes, since a name has only letters, digits and underscores.
+pub fn write_time_course<E>(
+  edit run: Simulation,
+  until: F64,
+  samples: Int,
+  write: fn(Str) fails E,
+) {
+  header: List<Text> = ["time"] + run.model.shapes.map(shape => shape.name)
+  write("{header.join(",")}\n")
+
+  for sample in 0..=samples {
+    time = until * (F64(sample) / F64(samples))
+    run.run_until(time)
+    var row = number_text(time)
+    for shape in 0..run.model.shapes.size { row.add(",{run.shape_count(shape)}") }
+    write("{row}\n")
+  }
+}
