@@ -50,11 +50,11 @@ pub fn between(base: Pattern, added: Pattern) -> List<Pattern> {
       choices
         .filter(position => not positions.has(position))
         .map(position => positions + [position])
-        .filter(longer => glued(base, added, longer) is not none)
+        .filter(longer => glued(copy base, added, longer) is not none)
     })
   }
 
   layouts
     .filter(positions => positions.any(position => position < base.parts.size))
-    .filter_map(positions => glued(base, added, positions))
+    .filter_map(positions => glued(copy base, added, positions))
 }
