@@ -1,6 +1,8 @@
 // These tests run the real main on a simulated machine.
 import server/scenarios { CommandResult, run_command, start_command, write_file }
 
+const walker: Str = embed "../examples/walker.rules"
+
 const dimers = """
   molecule A(x)
   start 41 A()
@@ -10,7 +12,7 @@ const dimers = """
   """
 
 fn with_tool(scene: fn()) {
-  scenarios.run(main, autostart: false, files: [("dimers", dimers)], scene)
+  scenarios.run(main, autostart: false, files: [("dimers", dimers), ("walker", walker)], scene)
 }
 
 fn refusal(exit_code: u8, message: Str) -> CommandResult {
@@ -21,6 +23,14 @@ test "run prints a row for each sample, even once nothing can fire" with scenari
   with_tool(() => {
     expect run_command("run dimers --until 100 --samples 3 --seed 1") == CommandResult {
       stdout: "time,single,dimer\n0,41,0\n33.3333333333,1,20\n66.6666666667,1,20\n100,1,20\n",
+    }
+  })
+}
+
+test "every walker in the example arrives, on four units of fuel" with scenarios {
+  with_tool(() => {
+    expect run_command("run walker --until 30 --samples 1 --seed 1") == CommandResult {
+      stdout: "time,at_start,both_feet_down,arrived,fuel\n0,100,0,0,1000\n30,0,0,100,600\n",
     }
   })
 }

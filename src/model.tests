@@ -39,7 +39,8 @@ test "a mistake in a statement is pointed out" {
 }
 
 test "a damaged model is read or refused, without a panic" (position: u16, new_byte: Ascii?) {
-  var source = copy "{molecules} start 2 A(x[1]), B(y[1]) {docking} shape s: A(x[_])".bytes
+  var source =
+    copy "{molecules} start 2 A(x[1]), B(y[1]) * 2 by x to y {docking} shape s: A(x[_])".bytes
   at = Int(position) % source.size
   if new_byte is some(byte) { source[at] = byte } else { source.truncate(at) }
   model = parse(source.utf8_lossy()) catch _ { return }

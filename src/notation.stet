@@ -133,11 +133,45 @@ fn read_part(edit input: Scanner, kinds: [Kind], molecule: Size, edit ends: List
   part
 }
 
+fn expect_keyword(edit input: Scanner, keyword: Str) {
+  if not input.eat_keyword(keyword, name_bytes) { fail input.error("expected '{keyword}'") }
+}
+
+// Reads what follows the star in `Track(prev[1]) * 20 by next to prev`, and turns the pattern's
+// last part into such a chain. What that part says about the bonds of those two sites is for the
+// chain's two ends.
+fn read_chain(edit input: Scanner, kinds: [Kind], edit found: Pattern, edit ends: List<BondEnd>) {
+  first = found.parts.size - 1
+  part = found.parts[first]
+  length = read_count(edit input)
+  if length == 0 { fail input.error("a chain needs at least one molecule") }
+  expect_keyword(edit input, "by")
+  forward = read_site_name(edit input, kinds[part.kind])
+  expect_keyword(edit input, "to")
+  backward = read_site_name(edit input, kinds[part.kind])
+  if forward == backward { fail input.error("a chain is joined by two different sites") }
+
+  found.parts.grow_by(length - 1, part)
+  for molecule in first + 1..found.parts.size {
+    found.join(Place { molecule: molecule - 1, site: forward }, Place { molecule, site: backward })
+  }
+
+  for edit end in ends {
+    if end.place.molecule != first or end.place.site == backward { continue }
+    if end.place.site != forward {
+      fail input.error_at(end.label.offset, "a chain can only have numbered bonds at its two ends")
+    }
+
+    end.place.molecule = found.parts.size - 1
+  }
+}
+
 // Reads molecules that are separated by commas, such as `Walker(foot[1]), Track(dock[1])`.
 pub fn read_pattern(edit input: Scanner, kinds: [Kind]) -> Pattern {
   var found = Pattern {}, ends = List<BondEnd>()
   while found.parts.is_empty() or input.eat_token(",") {
     found.parts.push(read_part(edit input, kinds, found.parts.size, edit ends))
+    if input.eat_token("*") { read_chain(edit input, kinds, edit found, edit ends) }
   }
 
   for label, uses in ends.group_by(end => end.label.text) {

@@ -51,3 +51,18 @@ test "a site can't be given two bonds, and a bond has two ends" {
   expect pattern_error("A(x[1])") == "5: bond 1 needs 2 ends, but has 1"
   expect pattern_error("A(x[1], y[1]), B(x[1])") == "5: bond 1 needs 2 ends, but has 3"
 }
+
+test "a chain repeats a molecule, and keeps its outer bonds at its ends" {
+  expect pattern_of(`B(x[1]), A(y[1], x[.], s{p}) * 3 by x to y`)
+    == pattern_of(`B(x[1]), A(y[1], x[2], s{p}), A(y[2], x[3], s{p}), A(y[3], x[.], s{p})`)
+  expect pattern_of("A(x[1], y[1]) * 2 by x to y") == pattern_of("A(y[1], x[2]), A(y[2], x[1])")
+  expect pattern_of("A() * 1 by x to y") == pattern_of("A()")
+}
+
+test "a mistake in a chain is pointed out" {
+  expect pattern_error("A() * 0 by x to y") == "8: a chain needs at least one molecule"
+  expect pattern_error("A() * 2 x to y") == "9: expected 'by'"
+  expect pattern_error("A() * 2 by x to x") == "18: a chain is joined by two different sites"
+  expect pattern_error("A(s[1]) * 2 by x to y, B(s[1])")
+    == "5: a chain can only have numbered bonds at its two ends"
+}
