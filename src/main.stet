@@ -8,6 +8,7 @@ import ./simulation { Overflow, Simulation }
 
 // Simulates molecules that bind, release and change state at named sites.
 type Command =
+  | check(model: cli.File)            // list the rules, and their matches at the start
   | run(model: cli.File, RunOptions)  // print the counts of the shapes over time, as CSV
 
 type Time = F64 where it.is_finite() and it >= 0.0, "has to be a time of 0 or more"
@@ -55,6 +56,8 @@ fn print(text: Str) {
 
 fn execute(command: Command) {
   match command {
+    // Nothing fires, so the seed doesn't matter.
+    :check(file) => print(report.rule_table(Simulation(load(file), seed: 0)))
     :run(file, options) => {
       var run = Simulation(load(file), seed_or_fresh(options.seed))
       report.write_time_course(edit run, options.until, options.samples, line => print(line))

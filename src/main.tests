@@ -19,6 +19,18 @@ fn refusal(exit_code: u8, message: Str) -> CommandResult {
   CommandResult { exit_code, stderr: "walkers: {message}\n" }
 }
 
+test "check lists each rule's distinct matches" with scenarios {
+  expected = """
+    rule  symmetry  matches  rate  activity
+    pair         2      820   0.5       410
+
+    """
+
+  with_tool(() => {
+    expect run_command("check dimers") == CommandResult { stdout: expected }
+  })
+}
+
 test "run prints a row for each sample, even once nothing can fire" with scenarios {
   with_tool(() => {
     expect run_command("run dimers --until 100 --samples 3 --seed 1") == CommandResult {

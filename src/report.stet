@@ -1,5 +1,6 @@
 // Writes out the counts of a run.
 import printf
+import unicode
 import ./simulation { Simulation }
 
 // Twelve digits hide rounding errors, such as the one in 0.30000000000000004.
@@ -23,4 +24,19 @@ pub fn write_time_course<E>(
     for shape in 0..run.model.shapes.size { row.add(",{run.shape_count(shape)}") }
     write("{row}\n")
   }
+}
+
+pub fn rule_table(run: Simulation) -> Text {
+  var rows: List<List<Text>> = [["rule", "symmetry", "matches", "rate", "activity"]]
+  for at, rule in run.model.rules {
+    rows.push([
+      rule.name,
+      "{rule.symmetry}",
+      "{run.match_count(at)}",
+      number_text(rule.rate),
+      number_text(run.activity(at)),
+    ])
+  }
+
+  unicode.format_table(rows, [:left, :right, :right, :right, :right])
 }
