@@ -2,23 +2,14 @@
 import ./mixture { Mixture, Place, Site }
 import ./pattern { Pattern, Test }
 
-// A bond to a part that has no molecule yet adds that part's molecule to the match.
-fn passes(test: Test, site: Site, edit molecules: List<Size>) -> Bool {
+pub fn passes(test: Test, site: Site, molecules: [Size]) -> Bool {
   if test.state is some(state) and state != site.state { return false }
 
   match test.link {
     none => true
     some(:free) => site.partner is none
     some(:bound) => site.partner is not none
-    some(:to(other)) => {
-      partner = site.partner else return false
-      if other.molecule == molecules.size {
-        if molecules.has(partner.molecule) { return false }
-        molecules.push(partner.molecule)
-      }
-
-      partner == pattern.locate(other, molecules)
-    }
+    some(:to(other)) => site.partner == pattern.locate(other, molecules)
   }
 }
 
@@ -29,7 +20,16 @@ pub fn match_at(form: Pattern, mixture: Mixture, root: Size) -> List<Size>? {
     molecule = mixture.molecules[molecules[at]]
     if molecule.kind != part.kind { return none }
     for test in part.tests {
-      if not passes(test, molecule.sites[test.site], edit molecules) { return none }
+      site = molecule.sites[test.site]
+
+      // The first bond to lead to a part decides which molecule that part is.
+      if test.link is some(:to(other)) and other.molecule == molecules.size {
+        reached = (try site.partner).molecule
+        if molecules.has(reached) { return none }
+        molecules.push(reached)
+      }
+
+      if not passes(test, site, molecules) { return none }
     }
   }
 
