@@ -16,7 +16,7 @@ pub type History {
 }
 
 // A match of a shape, and the history of the run, whose last event formed it.
-pub data Formation { molecules: List<Size>, history: History }
+pub data Formation { form: Pattern, molecules: List<Size>, history: History }
 
 fn History.record(edit self, firing: Firing, after: Mixture) {
   for place in Set.of(firing.changed) {
@@ -68,7 +68,7 @@ pub fn run_until_formed(edit run: Simulation, form: Pattern, after: F64, until: 
     history.record(firing, run.mixture)
     if firing.time >= after
         and history.new_match(form, run.mixture, firing.changed) is some(molecules) {
-      return Formation { molecules, history }
+      return Formation { form, molecules, history }
     }
   }
 

@@ -1,0 +1,69 @@
+// Describes an event by the facts that it relied on, and the facts that it left in their place.
+import ./history { Event, Formation, History }
+import ./mixture { Place, Site }
+import ./pattern { Pattern }
+import ./rule { Rule }
+
+// A site's state and its bond are apart, since a rule can rely on one and ignore the other.
+pub type Slot = state(Place) | bond(Place)
+
+// What one slot holds.
+pub type Fact = state(Place, Size) | bond(Place, Place?)
+
+// If the step only looked at the slot, the two facts are the same.
+pub data Use { before: Fact, after: Fact }
+
+pub data Step { event: Event, uses: Map<Slot, Use> }
+
+pub fn Slot.place(self) -> Place {
+  match self {
+    :state(place) | :bond(place) => place
+  }
+}
+
+pub fn Slot.fact_of(self, site: Site) -> Fact {
+  match self {
+    :state(place) => :state(place, site.state)
+    :bond(place) => :bond(place, site.partner)
+  }
+}
+
+pub fn Slot.fact_before(self, event: Size, history: History) -> Fact {
+  @fact_of(history.site_before(event, @place()))
+}
+
+fn tested_slots(tested: Pattern, molecules: [Size]) -> List<Slot> {
+  var slots = List<Slot>()
+  for at, part in tested.parts {
+    for test in part.tests {
+      place = Place { molecule: molecules[at], site: test.site }
+      if test.state is not none { slots.push(:state(place)) }
+      if test.link is not none { slots.push(:bond(place)) }
+    }
+  }
+
+  slots
+}
+
+// The last event also relies on the rest of the assembly that it completes.
+pub fn step_of(formation: Formation, rules: [Rule], event: Size) -> Step {
+  history = formation.history
+  fired = history.events[event]
+  var slots = tested_slots(rules[fired.rule].left, fired.molecules)
+  if event == history.events.size - 1 { slots += tested_slots(formation.form, formation.molecules) }
+
+  // A rule needn't name the other end of a bond that it tests or breaks.
+  other_ends = slots.filter_map(slot => {
+    :bond(_, some(partner)) = slot.fact_before(event, history) else return none
+    Slot.bond(partner)
+  })
+
+  uses = Map.of(slots + other_ends, slot => {
+    (
+      slot,
+      Use { before: slot.fact_before(event, history), after: slot.fact_before(event + 1, history) },
+    )
+  })
+
+  Step { event: fired, uses }
+}

@@ -1,0 +1,72 @@
+import random
+import ./generated { Sides }
+import ./reference
+import ./model
+import ./simulation { Simulation }
+
+// Returns the rules in the story of the model's first shape.
+fn story_of(source: Str, seed: u64, after: F64 = 0.0) -> List<Text> {
+  parsed = model.parse(source)
+  var run = Simulation(parsed, seed)
+  formation = history.run_until_formed(edit run, parsed.shapes[0].piece.form, after, until: 1e6)
+    else panic("the shape forms")
+  tell(formation, parsed.rules).map(step => parsed.rules[step.event.rule].name)
+}
+
+// Whether each step can fire in turn from the start, and the last one completes the assembly.
+fn forms_assembly(story: [Step], formation: Formation, rules: [Sides]) -> Bool {
+  var graph = copy formation.history.start.molecules, was_formed = false
+  for step in story {
+    sides = rules[step.event.rule]
+    if not reference.is_match(sides.left, graph, step.event.molecules) { return false }
+    was_formed = reference.is_match(formation.form, graph, formation.molecules)
+    graph = reference.rewritten(graph, sides.right, step.event.molecules)
+  }
+
+  not was_formed and reference.is_match(formation.form, graph, formation.molecules)
+}
+
+test "a story's steps really happened, and they alone form the assembly" (seed: u64) {
+  var rng = random.new(seed)
+  rules = generated.random_rules(edit rng)
+  sample = generated.random_model(edit rng, rules)
+  form = sample.shapes[rng.below(sample.shapes.size)].piece.form
+  var run = Simulation(sample, seed)
+  formation = history.run_until_formed(edit run, form, after: 1.0, until: 3.0) else return
+
+  story = tell(formation, sample.rules)
+  events = story.map(step => step.event)
+  expect formation.history.events.filter(event => events.has(event)) == events
+  expect events.last() == formation.history.events.last()
+  expect forms_assembly(story, formation, rules)
+}
+
+const enzyme = """
+  molecule Enzyme(grip)
+  molecule Foot(grip, s\{idle, ready})
+  molecule Track(dock)
+  start 1 Enzyme()
+  start 200 Foot(), Track()
+  rule hold: Enzyme(grip[.]), Foot(grip[.]) <-> Enzyme(grip[1]), Foot(grip[1]) @ 1, 100
+  rule prime: Foot(grip[_], s\{idle}) -> Foot(grip[_], s\{ready}) @ 10
+  rule dock: Foot(grip[.], s\{ready}[.]), Track(dock[.]) -> Foot(grip[.], s\{ready}[1]), Track(dock[1]) @ 0.1
+  shape docked: Track(dock[_])
+  """
+
+test "a story leaves out what a shared enzyme did for others" {
+  expect story_of(enzyme, u64(each(0..10)), after: 10.0)
+    == ["hold", "prime", "hold.reverse", "dock"]
+}
+
+test "a random walk's story leaves out the steps that were walked back" {
+  source = """
+    molecule Foot(sole)
+    molecule Track(prev, next, dock)
+    start 1 Foot(sole[1]), Track(dock[1], next[2]), Track(prev[2]) * 12 by next to prev
+    rule hop: Foot(sole[1]), Track(dock[1], next[2]), Track(prev[2], dock[.])
+          <-> Foot(sole[1]), Track(dock[.], next[2]), Track(prev[2], dock[1]) @ 1, 1
+    shape arrived: Track(dock[_], next[.])
+    """
+
+  expect story_of(source, u64(each(0..10))) == List<Text>.filled(12, "hop")
+}
