@@ -2,14 +2,18 @@
 import cli
 import io
 import system
+import ./history
 import ./model { Model }
 import ./report
 import ./simulation { Overflow, Simulation }
+import ./story
+import ./story_report
 
 // Simulates molecules that bind, release and change state at named sites.
 type Command =
-  | check(model: cli.File)            // list the rules, and their matches at the start
+  | check(model: cli.File)  // list the rules, and their matches at the start
   | run(model: cli.File, RunOptions)  // print the counts of the shapes over time, as CSV
+  | story(model: cli.File, shape: Text, StoryOptions)  // list the steps that formed an assembly
 
 type Time = F64 where it.is_finite() and it >= 0.0, "has to be a time of 0 or more"
 type Samples = Int where it >= 1
@@ -20,14 +24,22 @@ data RunOptions {
   seed: u64?,              // repeat the run that has this seed
 }
 
+data StoryOptions {
+  after: Time = 0.0,  // select the first assembly to form from this time on
+  until: Time,        // when to give up
+  seed: u64?,         // repeat the run that has this seed
+} where after <= until, "--after is later than --until"
+
 Command is cli.Cli
 RunOptions is cli.Cli { until as "--until TIME" }
+StoryOptions is cli.Cli { after as "--after TIME", until as "--until TIME" }
 
 type Failure { exit_code: u8, message: Text }
 
 const bad_model: u8 = 1
 const bad_request: u8 = 2
 const output_lost: u8 = 3
+const never_formed: u8 = 4
 
 fn load(file: cli.File) -> Model {
   source = io.read_text(file.path()) catch e {
@@ -54,14 +66,37 @@ fn print(text: Str) {
   }
 }
 
+fn print_time_course(loaded: Model, options: RunOptions) {
+  var run = Simulation(loaded, seed_or_fresh(options.seed))
+  report.write_time_course(edit run, options.until, options.samples, line => print(line))
+}
+
+fn print_story(loaded: Model, shape_name: Str, options: StoryOptions) {
+  shape = loaded.shapes.first_where(known => known.name == shape_name) else fail Failure {
+    exit_code: bad_request,
+    message: "the model has no shape named {shape_name}",
+  }
+
+  var run = Simulation(loaded, seed_or_fresh(options.seed))
+  formation = history.run_until_formed(
+    edit run,
+    shape.piece.form,
+    options.after,
+    options.until,
+  ) else {
+    message = "no firing formed {shape_name} from time {options.after} to {options.until}"
+    fail Failure { exit_code: never_formed, message }
+  }
+
+  print(story_report.describe(shape_name, formation, story.tell(formation, loaded.rules), loaded))
+}
+
 fn execute(command: Command) {
   match command {
     // Nothing fires, so the seed doesn't matter.
     :check(file) => print(report.rule_table(Simulation(load(file), seed: 0)))
-    :run(file, options) => {
-      var run = Simulation(load(file), seed_or_fresh(options.seed))
-      report.write_time_course(edit run, options.until, options.samples, line => print(line))
-    }
+    :run(file, options) => print_time_course(load(file), options)
+    :story(file, shape_name, options) => print_story(load(file), shape_name, options)
   }
 }
 

@@ -84,3 +84,43 @@ test "lost output exits with 3" with scenarios {
     expect process.wait_for_exit(1m) == 3
   })
 }
+
+const courier = """
+  molecule Walker(foot, hand\{empty, loaded})
+  molecule Track(prev, next, dock)
+  start 1 Walker(foot[1]), Track(dock[1], next[2]), Track(prev[2])
+  rule load: Walker(hand\{empty}) -> Walker(hand\{loaded}) @ 1
+  rule hop: Walker(foot[1], hand\{loaded}), Track(dock[1], next[2]), Track(prev[2], dock[.])
+         -> Walker(foot[1], hand\{loaded}), Track(dock[.], next[2]), Track(prev[2], dock[1]) @ 1
+  shape arrived: Walker(foot[1]), Track(dock[1], next[.])
+  shape standing: Walker(foot[_])
+  """
+
+test "story lists the steps, what each needed and what it changed" with scenarios {
+  expected = """
+    arrived formed at time 1.71024, on firing 2, from Walker#1, Track#3
+
+    step  time     rule  needs  changes
+       1  1.21376  load  -      Walker#1.hand becomes loaded
+       2  1.71024  hop   1      Walker#1.foot releases Track#2.dock, Walker#1.foot binds Track#3.dock
+
+    """
+
+  with_tool(() => {
+    write_file("courier", courier)
+    expect run_command("story courier arrived --until 99 --seed 1")
+      == CommandResult { stdout: expected }
+  })
+}
+
+test "story says why it has none to tell" with scenarios {
+  with_tool(() => {
+    write_file("courier", courier)
+    expect run_command("story courier standing --until 99 --seed 1")
+      == refusal(4, "no firing formed standing from time 0 to 99")
+    expect run_command("story courier lost --until 1")
+      == refusal(2, "the model has no shape named lost")
+    expect run_command("story courier arrived --after 2 --until 1")
+      == refusal(2, "--after is later than --until (see --help)")
+  })
+}

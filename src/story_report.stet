@@ -1,0 +1,79 @@
+// Writes out a story for people to read.
+import printf
+import unicode
+import ./history { Formation }
+import ./kinds { Kind, SiteKind }
+import ./mixture { Mixture, Place }
+import ./model { Model }
+import ./steps { Slot, Step }
+
+// Molecules are numbered from 1, in the order that the model starts them.
+type Names { kinds: [Kind], mixture: read Mixture }
+
+fn Names.molecule(self, molecule: Size) -> Text {
+  "{@kinds[@mixture.molecules[molecule].kind].name}#{molecule + 1}"
+}
+
+fn Names.site_kind(self, place: Place) -> read SiteKind {
+  @kinds[@mixture.molecules[place.molecule].kind].sites[place.site]
+}
+
+fn Names.site(self, place: Place) -> Text { "{@molecule(place.molecule)}.{@site_kind(place).name}" }
+
+fn Names.changes(self, step: Step) -> Text {
+  var releases = List<Text>(), bindings = List<Text>(), states = List<Text>()
+  var told = Set<Place>()  // A bond is described from whichever end comes first.
+  for _, use in step.uses {
+    if use.before == use.after { continue }
+    if use.before is :bond(place, some(partner)) and not told.has(partner) {
+      releases.push("{@site(place)} releases {@site(partner)}")
+    }
+
+    match use.after {
+      :state(place, state) =>
+        states.push("{@site(place)} becomes {@site_kind(place).states[state]}")
+      :bond(place, new_partner) => {
+        if new_partner is some(partner) and not told.has(partner) {
+          bindings.push("{@site(place)} binds {@site(partner)}")
+        }
+
+        told.add(place)
+      }
+    }
+  }
+
+  (releases + bindings + states).join(", ")
+}
+
+fn time_text(time: F64) -> Text { printf.format_double(time, 'g', 6) }
+
+fn step_table(story: [Step], model: Model, names: Names) -> Text {
+  var rows: List<List<Text>> = [["step", "time", "rule", "needs", "changes"]]
+  var last_changed_by = Map<Slot, Int>()
+  for at, step in story {
+    var needs = Set<Int>()
+    for slot, use in step.uses {
+      if last_changed_by.get(slot) is some(earlier) { needs.add(earlier) }
+      if use.before != use.after { last_changed_by[slot] = at + 1 }
+    }
+
+    rows.push([
+      "{at + 1}",
+      time_text(step.event.time),
+      model.rules[step.event.rule].name,
+      if needs.is_empty() { "-" } else { needs.keys().sorted().map(need => "{need}").join(",") },
+      names.changes(step),
+    ])
+  }
+
+  unicode.format_table(rows, [:right, :left, :left, :left, :left])
+}
+
+pub fn describe(shape_name: Str, formation: Formation, story: [Step], model: Model) -> Text {
+  names = Names { kinds: model.kinds, mixture: formation.history.start }
+  events = formation.history.events
+  time = time_text(events[events.size - 1].time)
+  members = formation.molecules.sorted().map(molecule => names.molecule(molecule)).join(", ")
+  "{shape_name} formed at time {time}, on firing {events.size}, from {members}\n\n"
+    + step_table(story, model, names)
+}
