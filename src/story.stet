@@ -7,21 +7,31 @@ import ./history { Formation, History }
 import ./rule { Rule }
 import ./steps { Fact, Slot, Step }
 
+// A kept event lacks a fact in this slot, which `maker` would provide.
+type Gap { event: Size, slot: Slot, maker: Size }
+
 type Selection {
   kept: Map<Size, Step> = Map(),
   users: Map<Slot, List<Size>> = Map(),  // The kept events that use each slot, in order.
-  unchecked: List<(Slot, Size)> = [],  // Kept events that might not find what they need in a slot.
+  gaps: Heap<Gap> = Heap(),
   // For the slots that have been searched, the events that left each fact there, in order.
   makers: Map<Slot, Map<Fact, List<Size>>> = Map(),
 }
 
-fn Selection.keep(edit self, event: Size, take step: Step) {
+// The latest maker is kept first, since keeping it often shows that an earlier one wouldn't help.
+fn has_later_maker(one: Gap, other: Gap) -> Bool { one.maker > other.maker }
+
+fn Selection.keep(edit self, event: Size, take step: Step, history: History) {
   for slot, _ in step.uses {
     edit users = @users.get_or_insert(slot, [])
     at = users.partition_point(user => user < event)
-    if users.get(at) is some(next_user) { @unchecked.push((slot, next_user)) }
     users.insert(at, event)
-    @unchecked.push((slot, event))
+
+    // This event may lack a fact, and may have spoiled the one that the next user needs.
+    for user in copy users[at..].first_items(2) {
+      maker = @missing_maker(slot, user, history) else continue
+      @gaps.push(Gap { event: user, slot, maker }, has_later_maker)
+    }
   }
 
   @kept[event] = step
@@ -53,10 +63,12 @@ fn Selection.missing_maker(edit self, slot: Slot, event: Size, history: History)
 pub fn tell(formation: Formation, rules: [Rule]) -> List<Step> {
   last = formation.history.events.size - 1
   var selection = Selection {}
-  selection.keep(last, steps.step_of(formation, rules, last))
-  while selection.unchecked.pop() is some((slot, event)) {
-    maker = selection.missing_maker(slot, event, formation.history) else continue
-    selection.keep(maker, steps.step_of(formation, rules, maker))
+  selection.keep(last, steps.step_of(formation, rules, last), formation.history)
+  while selection.gaps.pop(has_later_maker) is some(gap) {
+    is_still_open = selection.missing_maker(gap.slot, gap.event, formation.history) == gap.maker
+    if is_still_open {
+      selection.keep(gap.maker, steps.step_of(formation, rules, gap.maker), formation.history)
+    }
   }
 
   selection.kept.keys().sorted().map(event => selection.kept[event])

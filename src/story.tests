@@ -70,3 +70,19 @@ test "a random walk's story leaves out the steps that were walked back" {
 
   expect story_of(source, u64(each(0..10))) == List<Text>.filled(12, "hop")
 }
+
+// Each mark needs a visit from an enzyme, and the firing that ends the story may end a third visit.
+test "a story leaves out the visits in which an enzyme did nothing" {
+  source = """
+    molecule Enzyme(grip)
+    molecule Cargo(grip, a\{u, p}, b\{u, p})
+    start 5 Enzyme()
+    start 20 Cargo()
+    rule hold: Enzyme(grip[.]), Cargo(grip[.]) <-> Enzyme(grip[1]), Cargo(grip[1]) @ 1, 10
+    rule mark_a: Cargo(grip[_], a\{u}) -> Cargo(grip[_], a\{p}) @ 1
+    rule mark_b: Cargo(grip[_], b\{u}) -> Cargo(grip[_], b\{p}) @ 1
+    shape marked: Cargo(grip[.], a\{p}, b\{p})
+    """
+
+  expect story_of(source, u64(each(0..10)), after: 20.0).count(name => name == "hold") <= 3
+}
