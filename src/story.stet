@@ -3,6 +3,7 @@
 // Following every cause would drag in most of the run, through each molecule that was borrowed and
 // given back. So this starts from the last event, and adds an earlier one only where a kept event
 // needs a fact that the start and the kept events before it don't provide.
+import ./detours
 import ./history { Formation, History }
 import ./rule { Rule }
 import ./steps { Fact, Slot, Step }
@@ -71,5 +72,5 @@ pub fn tell(formation: Formation, rules: [Rule]) -> List<Step> {
     }
   }
 
-  selection.kept.keys().sorted().map(event => selection.kept[event])
+  detours.remove(selection.kept.keys().sorted().map(event => selection.kept[event]))
 }

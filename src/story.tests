@@ -86,3 +86,19 @@ test "a story leaves out the visits in which an enzyme did nothing" {
 
   expect story_of(source, u64(each(0..10)), after: 20.0).count(name => name == "hold") <= 3
 }
+
+test "a two-footed random walk's story is 12 landings and the 11 lifts between them" {
+  feet = "Foot(hip[1], sole[2]), Foot(hip[1], sole"
+  source = """
+    molecule Foot(hip, sole)
+    molecule Track(prev, next, dock)
+    start 1 {feet}[.]), Track(dock[2], next[3]), Track(prev[3]) * 12 by next to prev
+    rule front: {feet}[.]), Track(dock[2], next[3]), Track(prev[3], dock[.])
+            <-> {feet}[4]), Track(dock[2], next[3]), Track(prev[3], dock[4]) @ 1, 1
+    rule back: {feet}[.]), Track(dock[2], prev[3]), Track(next[3], dock[.])
+           <-> {feet}[4]), Track(dock[2], prev[3]), Track(next[3], dock[4]) @ 1, 1
+    shape arrived: Track(dock[_], next[.])
+    """
+
+  expect story_of(source, u64(each(0..10))).join(" ") == "front" + " back.reverse front".repeat(11)
+}
