@@ -102,3 +102,18 @@ test "a two-footed random walk's story is 12 landings and the 11 lifts between t
 
   expect story_of(source, u64(each(0..10))).join(" ") == "front" + " back.reverse front".repeat(11)
 }
+
+test "a story has the step that freed a site without naming it" {
+  source = """
+    molecule Foot(sole, s\{new, used})
+    molecule Track(dock, s\{new, used})
+    start 1 Foot(), Track()
+    rule land: Foot(sole[.], s\{new}), Track(dock[.], s\{new})
+            -> Foot(sole[1], s\{used}), Track(dock[1], s\{used}) @ 1
+    rule lift: Foot(sole[_]) -> Foot(sole[.]) @ 1
+    rule mend: Track(dock[.], s\{used}[.]) -> Track(dock[1], s\{used}[1]) @ 1
+    shape mended: Track(dock[1], s[1])
+    """
+
+  expect story_of(source, seed: 1) == ["land", "lift", "mend"]
+}

@@ -46,3 +46,27 @@ test "each match is drawn as often as any other" {
   expect draws.keys().sorted() == [[0, 1], [1, 0], [2, 0], [2, 1]]
   expect draws.all((_, count) => (count - 2000).abs() < 155)  // Four standard deviations.
 }
+
+// `N` stands for a bond's number.
+const small_pieces: List<Text> = [
+  "A()",
+  "A(x[.])",
+  "A(x[_])",
+  `A(s{u})`,
+  `A(s{p})`,
+  "A(x[N], y[N])",
+  "A(x[N]), A(x[N])",
+  "A(x[N]), A(y[N])",
+  "A(x[N]), B(y[N])",
+]
+
+test "every pair of small pieces is counted exactly" {
+  whole =
+    pattern_of("{each(small_pieces).replace("N", "1")}, {each(small_pieces).replace("N", "2")}")
+  mixture = mixture_of(
+    `A(x[1], y[1]) * 3 by x to y, A(x[2], s{p}), A(x[2], y[3]), A(x[3]), A(x[4], y[4]), `
+      + "A(x[5]), B(y[5]), A()"
+  )
+
+  expect count_in(whole, mixture) == i128(reference.all_matches(whole, mixture.molecules).size)
+}
