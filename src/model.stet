@@ -7,6 +7,8 @@ import ./pattern { Pattern }
 import ./pieces { Piece }
 import ./rule { Rate, Rule }
 
+const byte_order_mark = "\u{feff}"
+
 pub data Start { copies: Size, contents: Pattern }
 pub data Shape { name: Text, piece: Piece }
 
@@ -18,7 +20,7 @@ pub data Model {
 }
 
 pub fn parse(source: Str) -> Model {
-  var model = Model {}, input = notation.scanner(source)
+  var model = Model {}, input = notation.scanner(source.trim_prefix(byte_order_mark))
   while input.skip_to_token() is not none {
     offset = input.offset()
     match input.eat_while(name_bytes) {

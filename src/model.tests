@@ -50,3 +50,7 @@ test "a damaged model is read or refused, without a panic" (position: u16, new_b
 test "a starting bond needs a partner" {
   expect error_in("start 1 A(x[_])") == "2:9: a starting bond needs a number, and can't be [_]"
 }
+
+test "a model from a Windows editor reads the same" {
+  expect parse("\u{feff}{molecules}\r\nstart 1 A()\r\n").starting_mixture() == mixture_of("A()")
+}
