@@ -112,8 +112,9 @@ test "a story has the step that freed a site without naming it" {
             -> Foot(sole[1], s\{used}), Track(dock[1], s\{used}) @ 1
     rule lift: Foot(sole[_]) -> Foot(sole[.]) @ 1
     rule mend: Track(dock[.], s\{used}[.]) -> Track(dock[1], s\{used}[1]) @ 1
-    shape mended: Track(dock[1], s[1])
+    rule renew: Track(s\{used}[_]) -> Track(s\{new}[_]) @ 1
+    shape renewed: Track(s\{new}[_])
     """
 
-  expect story_of(source, seed: 1) == ["land", "lift", "mend"]
+  expect story_of(source, seed: 1) == ["land", "lift", "mend", "renew"]
 }

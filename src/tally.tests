@@ -52,6 +52,7 @@ const small_pieces: List<Text> = [
   "A()",
   "A(x[.])",
   "A(x[_])",
+  "A(y[_])",
   `A(s{u})`,
   `A(s{p})`,
   "A(x[N], y[N])",
