@@ -19,3 +19,22 @@
 5. A rule fires in proportion to its rate and its matches, and each match is as likely as another.
 6. A story has only steps that really happened, and those steps alone form the assembly.
 7. The same model and seed give the same run, whatever is reported about it.
+
+## Other rules that a user would notice
+- A match uses a different molecule for each one that the pattern lists. Molecules that a rule
+  doesn't join may still be in the same assembly, and the rate is the same either way.
+- A shape counts matches, and not assemblies, so one assembly can add more than 1.
+- A site with neither a state nor a bond, as in `A(x)`, is refused, since other languages disagree
+  about what it means.
+- A rate may be 0. When nothing can fire, the remaining rows repeat the last counts.
+- A row includes every firing up to its time. There are 100 samples unless `--samples` says
+  otherwise.
+- Molecules are numbered from 1, in the order of the `start` statements.
+- An assembly that's there at the start has no story, unless it comes apart and forms again.
+- Where something was done, undone and done again, a story keeps the earliest time that will do. So
+  a step may be credited to an earlier firing than the one whose effect lasted. A story isn't always
+  the shortest possible, and it keeps the partner that a `[_]` really had.
+- Counts are exact. A run stops with exit code 1 if counting would pass about 10^38, or if the total
+  activity is too large for a float.
+- Only memory limits a model's size, at about 200 bytes a molecule. A rule with many separate pieces
+  that could match the same molecules takes time that grows exponentially with their number.
