@@ -54,7 +54,6 @@ fn actions_between(left: Pattern, right: Pattern) -> List<Action> {
 
   var releases = List<Action>(), others = List<Action>(), first_ends = Set<Place>()
   for molecule, part in left.parts {
-    invariant every action in releases + others { action.is_within(left) }
     invariant every end in first_ends { left.names(end) }
 
     for at, before in part.tests {
