@@ -11,8 +11,22 @@ const dimers = """
   shape dimer: A(x[1]), A(x[1])
   """
 
+// Its odd firings light the lamp, and its even ones put it out.
+const lamp = """
+  molecule Lamp(s\{dark, lit})
+  start 1 Lamp()
+  rule light: Lamp(s\{dark}) <-> Lamp(s\{lit}) @ 1, 1
+  shape dark: Lamp(s\{dark})
+  shape lit: Lamp(s\{lit})
+  """
+
 fn with_tool(scene: fn()) {
-  scenarios.run(main, autostart: false, files: [("dimers", dimers), ("walker", walker)], scene)
+  scenarios.run(
+    main,
+    autostart: false,
+    files: [("dimers", dimers), ("walker", walker), ("lamp", lamp)],
+    scene,
+  )
 }
 
 fn refusal(exit_code: u8, message: Str) -> CommandResult {
@@ -123,4 +137,41 @@ test "story says why it has none to tell" with scenarios {
     expect run_command("story courier arrived --after 2 --until 1")
       == refusal(2, "--after is later than --until (see --help)")
   })
+}
+
+// Firings are numbered from 1, as they are in a story.
+fn lamp_firing_time(number: Int, seed: u64) -> F64 {
+  var run = Simulation(model.parse(lamp), seed)
+  for _ in 1..number { _ = run.fire_by(F64.infinity()) }
+  run.fire_by(F64.infinity())?.time else panic("the lamp never stops")
+}
+
+fn just_before(time: F64) -> F64 { F64.from_bits(time.bits() - 1) }
+fn just_after(time: F64) -> F64 { F64.from_bits(time.bits() + 1) }
+
+// Returns the number that follows these words in a story's first line.
+fn number_after(words: Str, told: CommandResult) -> F64? {
+  (try told.stdout.cut_text("{words} ").1).cut(',').0.to_float()
+}
+
+fn selected_firing(options: Str) -> Int? {
+  (try number_after("on firing", run_command("story lamp {options} --seed 7"))).to_int()
+}
+
+test "story selects the first assembly from --after to --until, both included" with scenarios {
+  fifth = lamp_firing_time(5, seed: 7)
+  with_tool(() => {
+    expect selected_firing("lit --until 99") == 1
+    expect selected_firing("lit --after {fifth} --until 99") == 5
+    expect selected_firing("lit --after {just_after(fifth)} --until 99") == 7
+    expect selected_firing("lit --after {fifth} --until {fifth}") == 5
+
+    early = just_before(fifth)
+    expect run_command("story lamp lit --after {early} --until {early} --seed 7")
+      == refusal(4, "no firing formed lit from time {early} to {early}")
+  })
+}
+
+test "an assembly that's there at the start has a story once it forms again" with scenarios {
+  with_tool(() => { expect selected_firing("dark --until 99") == 2 })
 }
