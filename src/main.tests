@@ -175,3 +175,29 @@ test "story selects the first assembly from --after to --until, both included" w
 test "an assembly that's there at the start has a story once it forms again" with scenarios {
   with_tool(() => { expect selected_firing("dark --until 99") == 2 })
 }
+
+fn is_lit_at(time: F64, seed: u64) -> Bool {
+  counts = run_command("run lamp --until {time} --samples 3 --seed {seed}")
+  expect counts.exit_code == 0
+  counts.stdout.ends_with(",0,1\n")
+}
+
+test "run's count rises at the very time that story gives for the same seed" with scenarios {
+  seed: u64 = each(0, 1, 2, 1 << 32, u64.max_value())
+  third = lamp_firing_time(3, seed)
+  with_tool(() => {
+    told = run_command("story lamp lit --after {third} --until 99 --seed {seed}")
+    expect number_after("at time", told) is some(time) and (time / third - 1.0).abs() < 1e-5
+    expect is_lit_at(third, seed) and not is_lit_at(just_before(third), seed)
+  })
+}
+
+test "a story without a seed says how to repeat it, and the next has another" with scenarios {
+  with_tool(() => {
+    first = run_command("story lamp lit --until 99")
+    option = first.stderr.trim().trim_prefix("walkers: using ")
+    expect run_command("story lamp lit --until 99 {option}")
+      == CommandResult { stdout: first.stdout }
+    expect run_command("story lamp lit --until 99").stdout != first.stdout
+  })
+}
