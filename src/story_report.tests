@@ -1,0 +1,129 @@
+import random
+import ./generated
+import ./mixture { Molecule }
+import ./pattern { Pattern }
+import ./reference
+import ./simulation { Simulation }
+import ./story { tell }
+
+type Row { number: Text, time: Text, rule: Text, needs: Text, changes: Text }
+type Graph = List<Molecule>
+
+fn printed_rows(formation: Formation, sample: Model) -> List<Row> {
+  printed = describe("made", formation, tell(formation, sample.rules), sample)
+  printed.lines()[3..].map(line => {
+    cells = line.words().list()
+    Row {
+      number: cells[0],
+      time: cells[1],
+      rule: cells[2],
+      needs: cells[3],
+      changes: cells[4..].join(" "),
+    }
+  })
+}
+
+test "a step needs the latest step to change what it tests, and not one that only looked" {
+  sample = model.parse("""
+    molecule A(s\{a, b, c, d}, flag\{down, up})
+    start 1 A()
+    rule one: A(s\{a}) -> A(s\{b}) @ 1
+    rule two: A(s\{b}) -> A(s\{c}) @ 1
+    rule look: A(s\{c}, flag\{down}) -> A(s\{c}, flag\{up}) @ 1e9
+    rule three: A(s\{c}) -> A(s\{d}) @ 1
+    rule close: A(s\{d}[.], flag[.]) -> A(s\{d}[1], flag[1]) @ 1
+    shape done: A(flag\{up}[_])
+    """)
+
+  var run = Simulation(sample, seed: 1)
+  formation = history.run_until_formed(edit run, sample.shapes[0].piece.form, 0.0, until: 99.0)
+    else panic("the shape forms")
+
+  // Only the shape asks for the flag, which the last step answers for.
+  expect printed_rows(formation, sample).map(row => "{row.rule} {row.needs}")
+    == ["one -", "two 1", "look 2", "three 2", "close 3,4"]
+}
+
+// `graphs` has the start, and then the result of each step so far.
+fn needed_steps(tested: Pattern, molecules: [Size], graphs: [Graph]) -> List<Int> {
+  var needed = List<Int>()
+  for at, part in tested.parts {
+    for test in part.tests {
+      sites = graphs.map(graph => graph[molecules[at]].sites[test.site])
+      now = sites[sites.size - 1]
+      if test.state is not none
+          and sites.find_last_where(site => site.state != now.state) is some(last) {
+        needed.push(last + 1)
+      }
+
+      if test.link is not none
+          and sites.find_last_where(site => site.partner != now.partner) is some(last) {
+        needed.push(last + 1)
+      }
+    }
+  }
+
+  needed
+}
+
+fn site_name(graph: Graph, place: Place) -> Text {
+  kind = ["A", "B"][graph[place.molecule].kind]
+  "{kind}#{place.molecule + 1}.{["x", "y", "s"][place.site]}"
+}
+
+// Lists each bond from both of its ends.
+fn differences(before: Graph, after: Graph) -> List<Text> {
+  var found = List<Text>()
+  for molecule in 0..before.size {
+    for site, was in before[molecule].sites {
+      now = after[molecule].sites[site]
+      name = site_name(before, Place { molecule, site })
+      if now.state != was.state { found.push("{name} becomes {["u", "p"][now.state]}") }
+      if now.partner == was.partner { continue }
+      if was.partner is some(end) { found.push("{name} releases {site_name(before, end)}") }
+      if now.partner is some(end) { found.push("{name} binds {site_name(before, end)}") }
+    }
+  }
+
+  found.sorted()
+}
+
+fn from_both_ends(changes: Str) -> List<Text> {
+  var found = List<Text>()
+  for change in changes.split(',').filter(listed => not listed.is_empty()) {
+    [one, verb, other] = change.words().list() else panic("a change has three words")
+    found.push("{one} {verb} {other}")
+    if verb != "becomes" { found.push("{other} {verb} {one}") }
+  }
+
+  found.sorted()
+}
+
+test "each row says what a replay of the story needs and changes" (seed: u64) {
+  var rng = random.new(seed)
+  rules = generated.random_rules(edit rng)
+  sample = generated.random_model(edit rng, rules)
+  form = sample.shapes[rng.below(sample.shapes.size)].piece.form
+  var run = Simulation(sample, seed)
+  formation = history.run_until_formed(edit run, form, after: 1.0, until: 3.0) else return
+
+  events = tell(formation, sample.rules).map(step => step.event)
+  rows = printed_rows(formation, sample)
+  expect rows.size == events.size
+
+  var graphs: List<Graph> = [formation.history.start.molecules]
+  for at, event in events {
+    var needed = Set.of(needed_steps(rules[event.rule].left, event.molecules, graphs))
+    if at == events.size - 1 {
+      needed.extend(needed_steps(form, formation.molecules, graphs))
+    }
+
+    graphs.push(reference.rewritten(graphs[at], rules[event.rule].right, event.molecules))
+
+    row = rows[at]
+    expect row.number == "{at + 1}"
+    expect row.time.to_float() is some(time) and (time / event.time - 1.0).abs() < 1e-5
+    expect row.needs.split(',').filter_map(need => need.to_int()) == needed.keys().sorted()
+    expect from_both_ends(row.changes) == differences(graphs[at], graphs[at + 1])
+  }
+}
