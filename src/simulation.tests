@@ -67,6 +67,76 @@ test "a symmetric rule fires at its rate for each distinct match" {
   expect is_likely(times_paired, trials: 5000.0, chance: 0.6)
 }
 
+// The Kolmogorov–Smirnov test, at a level that one exponential sample in a thousand would fail.
+fn is_exponential(waits: [F64], rate: F64) -> Bool {
+  size = F64(waits.size)
+  for rank, wait in waits.sorted() {
+    distance = (1.0 - (-rate * wait).exp() - (F64(rank) + 0.5) / size).abs() + 0.5 / size
+    if not (distance < 1.95 / size.sqrt()) { return false }
+  }
+
+  waits.size >= 1000
+}
+
+// The time since the firing before, and the rule that ended it.
+type Dwell { wait: F64, rule: Size }
+
+test "a lone walker's dwell times are exponential, whichever rule ends them" {
+  var run = simulation_of(
+    `start 1 A() rule land: A(s{u}) -> A(s{p}) @ 0.5 `
+      + `rule step: A(s{p}) -> A(s{u}) @ 3 rule slip: A(s{p}) -> A(s{u}) @ 1`
+  )
+
+  var now = 0.0
+  dwells = List.filled_by(20_000, _ => {
+    firing = run.fire_by(F64.infinity()) else panic("the walker never stops")
+    Dwell { wait: firing.time - replace(edit now, firing.time), rule: firing.rule }
+  })
+
+  for rule, total_rate in [0.5, 4.0, 4.0] {
+    expect is_exponential(
+      dwells.filter(dwell => dwell.rule == rule).map(dwell => dwell.wait),
+      total_rate,
+    )
+  }
+
+  // A long wait to land says nothing about the wait after it.
+  after_long = dwells.chunks(2).filter(pair => pair[0].wait > 2.0).map(pair => pair[1].wait)
+  expect is_exponential(after_long, rate: 4.0)
+}
+
+// Four molecules make six pairs, and the two that are left make one.
+test "over consecutive seeds, each wait is exponential at the activity of its moment" {
+  sample = model.parse("molecule A(x) start 4 A() {pairing} @ 0.5, 0")
+  var firsts = List<F64>(), seconds = List<F64>()
+  for seed in 0..2000 {
+    var run = Simulation(sample, u64(seed))
+    times = List.filled_by(2, _ => run.fire_by(F64.infinity())?.time else panic("two pairs form"))
+    firsts.push(times[0])
+    seconds.push(times[1] - times[0])
+  }
+
+  expect is_exponential(firsts, rate: 3.0)
+  expect is_exponential(seconds, rate: 0.5)
+}
+
+// These rules change nothing, so there are always 2 dimers at rate 3, and 3 pairs at rate 2.
+test "each distinct match fires in proportion to its rule's rate" {
+  var run = simulation_of(
+    "start 2 A(x[1]), A(x[1]) start 3 A() rule dimer: A(x[1]), A(x[1]) -> A(x[1]), A(x[1]) @ 3 "
+      + "rule idle: A() -> A() @ 0 rule pair: A(x[.]), A(x[.]) -> A(x[.]), A(x[.]) @ 2"
+  )
+
+  var firings = Map<List<Size>, Int>()
+  while run.fire_by(1000.0) is some(firing) { firings.increment(firing.molecules.sorted()) }
+
+  expect firings.keys().sorted() == [[0, 1], [2, 3], [4, 5], [4, 6], [5, 6]]
+  trials = F64(firings.values().sum())
+  for molecules, count in firings {
+    expect is_likely(count, trials, chance: if molecules[0] < 4 { 3.0 / 12.0 } else { 2.0 / 12.0 })
+  }
+}
+
 test "neither pauses nor shapes change a run" (seed: u64) {
   var rng = random.new(seed)
   rules = generated.random_rules(edit rng)
