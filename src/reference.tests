@@ -2,17 +2,19 @@
 import ./mixture { Molecule, Place }
 import ./pattern { Pattern, Test }
 
-pub fn is_match(wanted: Pattern, graph: [Molecule], chosen: [Size]) -> Bool {
-  if chosen.size != wanted.parts.size or Set.of(chosen).size != chosen.size { return false }
-
-  for at, part in wanted.parts {
-    if graph[chosen[at]].kind != part.kind { return false }
+// Whether these molecules will do for the pattern's first parts. A bond to a later part is left for
+// when that part is chosen.
+fn matches_so_far(wanted: Pattern, graph: [Molecule], chosen: [Size]) -> Bool {
+  for at, molecule in chosen {
+    part = wanted.parts[at]
+    if chosen[..at].has(molecule) or graph[molecule].kind != part.kind { return false }
     for test in part.tests {
-      site = graph[chosen[at]].sites[test.site]
+      site = graph[molecule].sites[test.site]
       has_link = match test.link {
         none => true
         some(:free) => site.partner is none
         some(:bound) => site.partner is not none
+        some(:to(end)) if end.molecule >= chosen.size => true
         some(:to(end)) => site.partner == Place { molecule: chosen[end.molecule], site: end.site }
       }
 
@@ -23,14 +25,20 @@ pub fn is_match(wanted: Pattern, graph: [Molecule], chosen: [Size]) -> Bool {
   true
 }
 
+pub fn is_match(wanted: Pattern, graph: [Molecule], chosen: [Size]) -> Bool {
+  chosen.size == wanted.parts.size and matches_so_far(wanted, graph, chosen)
+}
+
 // Tries every molecule for every part. The matches are sorted.
 pub fn all_matches(wanted: Pattern, graph: [Molecule]) -> List<List<Size>> {
   var choices: List<List<Size>> = [[]]
   for _ in wanted.parts {
-    choices = choices.flat_map(chosen => List.filled_by(graph.size, next => chosen + [Size(next)]))
+    choices = choices
+      .flat_map(chosen => List.filled_by(graph.size, next => chosen + [Size(next)]))
+      .filter(chosen => matches_so_far(wanted, graph, chosen))
   }
 
-  choices.filter(chosen => is_match(wanted, graph, chosen))
+  choices
 }
 
 // Makes the chosen molecules look like a rule's right side, and drops each bond that lost an end.

@@ -1,5 +1,6 @@
-import ./generated
+import ./generated { Sides }
 import ./reference
+import ./samples { pattern_of }
 
 const pairing = "rule pair: A(x[.]), A(x[.]) <-> A(x[1]), A(x[1])"
 
@@ -12,25 +13,86 @@ fn is_likely(count: i128, trials: F64, chance: F64) -> Bool {
   (F64(count) - trials * chance).abs() < 4.0 * (trials * chance * (1.0 - chance)).sqrt()
 }
 
-test "each firing rewrites a real match, and then every count equals a fresh one" (seed: u64) {
-  var rng = random.new(seed)
-  rules = generated.random_rules(edit rng)
-  var run = Simulation(generated.random_model(edit rng, rules), seed)
-  for _ in 0..6 {
-    before = run.mixture.molecules
-    firing = run.fire_by(F64.infinity()) else break
-    after = run.mixture.molecules
-    expect reference.is_match(rules[firing.rule].left, before, firing.molecules)
-    expect after == reference.rewritten(before, rules[firing.rule].right, firing.molecules)
+// Fires until there have been this many firings or nothing can fire, and returns their rules.
+fn follow_with_reference(edit run: Simulation, rules: [Sides], firings: Int) -> List<Size> {
+  var fired = List<Size>()
+  loop {
+    graph = run.mixture.molecules
     for at, sides in rules {
-      expect run.match_count(at) == reference.distinct_matches(sides.left, sides.right, after)
+      expect run.match_count(at) == reference.distinct_matches(sides.left, sides.right, graph)
     }
 
     for at, shape in run.model.shapes {
       form = shape.piece.form
-      expect run.shape_count(at) == reference.distinct_matches(form, form, after)
+      expect run.shape_count(at) == reference.distinct_matches(form, form, graph)
+    }
+
+    if fired.size == firings { return fired }
+    firing = run.fire_by(F64.infinity()) else return fired
+    Sides { left, right } = rules[firing.rule]
+    expect reference.is_match(left, graph, firing.molecules)
+    expect run.mixture.molecules == reference.rewritten(graph, right, firing.molecules)
+    fired.push(firing.rule)
+  }
+}
+
+test "each firing rewrites a real match, and then every count equals a fresh one" (seed: u64) {
+  var rng = random.new(seed)
+  rules = generated.random_rules(edit rng)
+  var run = Simulation(generated.random_model(edit rng, rules), seed)
+  _ = follow_with_reference(edit run, rules, firings: 20)
+}
+
+test "counts stay fresh through 1,000 firings of a random model with 12 molecules" {
+  set_time_limit(120s)
+  seed = u64(each(0..20))
+  var rng = random.new(seed)
+  rules = generated.random_rules(edit rng)
+  var sample = generated.random_model(edit rng, rules)
+  for edit start in sample.starts { start.copies = 2 }
+  var run = Simulation(sample, seed)
+  expect follow_with_reference(edit run, rules, firings: 1000).size == 1000
+}
+
+// Chains grow, break, trade tails and close into rings, and a mark travels along them.
+const polymer_rules: List<(Text, Text, F64)> = [
+  ("A(x[.]), A(y[.])", "A(x[1]), A(y[1])", 1.0),
+  ("A(x[_])", "A(x[.])", 0.5),
+  ("A(x[1]), A(y[1]), A(x[.])", "A(x[.]), A(y[1]), A(x[1])", 0.1),
+  ("A(x[.], y[.]) * 3 by x to y", "A(x[1], y[1]) * 3 by x to y", 20.0),
+  (`A(x[1], s{p}), A(y[1], s{u})`, `A(x[1], s{u}), A(y[1], s{p})`, 2.0),
+]
+
+// These shapes are long, so a match is often made or lost far from its root.
+const polymer_shapes: List<Text> = [
+  "A() * 7 by x to y",
+  "A(x[1], y[1]) * 3 by x to y",
+  "A(x[1], y[1]) * 4 by x to y",
+  `A(x[1], s{p}), A(y[1], x[2], s{u}) * 3 by x to y, A(y[2], s{p})`,
+]
+
+test "counts stay fresh through 3,000 firings among chains and rings of 30 molecules" {
+  set_time_limit(120s)
+  var source = `molecule A(x, y, s{u, p}) start 22 A() start 8 A(s{p})` + "\n"
+  for at, (left, right, rate) in polymer_rules {
+    source.add("rule r{at}: {left} -> {right} @ {rate}\n")
+  }
+
+  for at, shape in polymer_shapes { source.add("shape s{at}: {shape}\n") }
+  rules = polymer_rules.map(((left, right, _)) => Sides {
+    left: pattern_of(left),
+    right: pattern_of(right),
+  })
+
+  var run = Simulation(model.parse(source), seed: 1), fired = Set<Size>(), seen = Set<Size>()
+  for _ in 0..300 {
+    fired.extend(follow_with_reference(edit run, rules, firings: 10))
+    for shape in 0..polymer_shapes.size {
+      if run.shape_count(shape) > 0 { seen.add(shape) }
     }
   }
+
+  expect fired.size == polymer_rules.size and seen.size == polymer_shapes.size
 }
 
 test "five molecules make ten pairs, and stop at two dimers" {
