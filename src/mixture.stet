@@ -26,9 +26,10 @@ spec fn partner_in(molecules: [Molecule], place: Place) -> Place? {
   (try site_in(molecules, place)).partner
 }
 
-// These two are none for a place that the mixture doesn't have.
+// These three are none for a place or a molecule that the mixture doesn't have.
 pub spec fn Mixture.state_at(self, place: Place) -> Size? { site_in(@molecules, place)?.state }
 pub spec fn Mixture.partner_at(self, place: Place) -> Place? { partner_in(@molecules, place) }
+pub spec fn Mixture.kind_at(self, molecule: Size) -> Size? { @molecules.get(molecule)?.kind }
 
 pub spec fn Mixture.has_molecules_of(self, other: Mixture) -> Bool {
   @molecules.size == other.molecules.size

@@ -38,6 +38,52 @@ pub spec fn Pattern.names(self, place: Place) -> Bool {
     and any test in @parts[place.molecule].tests { test.site == place.site }
 }
 
+// Whether a part of the pattern asks for this bond.
+pub spec fn Pattern.joins(self, one: Place, other: Place) -> Bool {
+  one.molecule < @parts.size
+    and any test in @parts[one.molecule].tests { test.site == one.site and test.link == :to(other) }
+}
+
+// It has a part, it tests no site twice, and each bond joins two sites and is recorded at both.
+pub spec fn Pattern.is_well_formed(self) -> Bool {
+  @parts.size > 0 and every molecule, part in @parts {
+    every at, test in part.tests {
+      place = Place { molecule, site: test.site }
+      (every earlier in 0..at { part.tests[earlier].site != test.site })
+        and if test.link is some(:to(other)) { other != place and @joins(other, place) }
+    }
+  }
+}
+
+// Whether the site that `test` is about passes it, where `molecule` is one of `molecules`.
+pub spec fn Test.holds(self, mixture: Mixture, molecule: Size, molecules: [Size]) -> Bool {
+  place = Place { molecule, site: @site }
+  partner = mixture.partner_at(place)
+  (@state is none or mixture.state_at(place) == @state) and match @link {
+    none => true
+    some(:free) => partner is none
+    some(:bound) => partner is not none
+    some(:to(other)) => partner is some(end)
+      and end.site == other.site
+      and molecules.get(other.molecule) == end.molecule
+  }
+}
+
+pub spec fn are_distinct(molecules: [Size]) -> Bool {
+  every later in 0..molecules.size {
+    every earlier in 0..later { molecules[earlier] != molecules[later] }
+  }
+}
+
+// This is what every claim means by a match: for each part, a different molecule of its kind that
+// passes its tests.
+pub spec fn Pattern.is_match(self, mixture: Mixture, molecules: [Size]) -> Bool {
+  molecules.size == @parts.size and are_distinct(molecules) and every at, part in @parts {
+    mixture.kind_at(molecules[at]) == part.kind
+      and every test in part.tests { test.holds(mixture, molecules[at], molecules) }
+  }
+}
+
 // A match of a pattern is a list of molecules, with one for each part. This returns where a place
 // in the pattern is in the mixture.
 pub fn locate(place: Place, molecules: [Size]) -> Place {
