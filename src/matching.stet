@@ -29,28 +29,10 @@ pub fn match_at(form: Pattern, mixture: Mixture, root: Size) -> List<Size>? {
   for at, part in form.parts {
     invariant molecules.first() == root and are_distinct(molecules) and at <= molecules.size
     invariant if form.is_well_formed() { molecules.size <= form.parts.size }
-    invariant every done in 0..at {
-      mixture.kind_at(molecules[done]) == form.parts[done].kind
-        and every test in form.parts[done].tests { test.holds(mixture, molecules[done], molecules) }
-    }
-
-    invariant every other: List<Size> {
-      if form.is_match(mixture, other) and other.first() == root { molecules.is_prefix_of(other) }
-    }
 
     molecule = mixture.molecules[molecules[at]]
     if molecule.kind != part.kind { return none }
     for tested, test in part.tests {
-      invariant molecules.first() == root and are_distinct(molecules) and at < molecules.size
-      invariant mixture.molecules.get(molecules[at]) == molecule
-      invariant if form.is_well_formed() { molecules.size <= form.parts.size }
-      invariant every done in 0..at {
-        mixture.kind_at(molecules[done]) == form.parts[done].kind
-          and every passed in form.parts[done].tests {
-            passed.holds(mixture, molecules[done], molecules)
-          }
-      }
-
       invariant every passed in 0..tested {
         part.tests[passed].holds(mixture, molecules[at], molecules)
       }
@@ -77,6 +59,10 @@ pub fn match_at(form: Pattern, mixture: Mixture, root: Size) -> List<Size>? {
 
 // Returns a site of this part, and the earlier part that it's bound to.
 fn step_toward_root(form: Pattern, part: Size) -> (Size, Size) {
+  claim result.1 < part and any test in form.parts[part].tests {
+    test.site == result.0 and test.link is some(:to(other)) and other.molecule == result.1
+  }
+
   for test in form.parts[part].tests {
     if test.link is some(:to(other)) and other.molecule < part {
       return (test.site, other.molecule)
@@ -86,10 +72,34 @@ fn step_toward_root(form: Pattern, part: Size) -> (Size, Size) {
   panic("each part of a form but its root was reached from an earlier one")
 }
 
+// Whether these molecules, up to this part, have the form's kinds and its bonds toward the root.
+pub spec fn leads_to_root(form: Pattern, mixture: Mixture, molecules: [Size], part: Int) -> Bool {
+  0 <= part < molecules.size and molecules.size == form.parts.size and every at in 0..=part {
+    mixture.kind_at(molecules[at]) == form.parts[at].kind and every test in form.parts[at].tests {
+      if test.link is some(:to(other)) and other.molecule < at {
+        mixture.partner_at(Place { molecule: molecules[at], site: test.site })?.molecule
+          == molecules[other.molecule]
+      }
+    }
+  }
+}
+
 // Returns the only root at which a match could have this molecule as this part, if there is one.
 pub fn possible_root(form: Pattern, mixture: Mixture, part: Size, molecule: Size) -> Size? {
+  claim every molecules: List<Size> {
+    if leads_to_root(form, mixture, molecules, part) and molecules[part] == molecule {
+      result == molecules[0]
+    }
+  }
+
   var at = part, reached = molecule
   while at > 0 {
+    invariant at <= part and every molecules: List<Size> {
+      if leads_to_root(form, mixture, molecules, part) and molecules[part] == molecule {
+        reached == molecules[at]
+      }
+    }
+
     if mixture.molecules[reached].kind != form.parts[at].kind { return none }
     (site, earlier) = step_toward_root(form, at)
     reached = (try mixture.site(Place { molecule: reached, site }).partner).molecule

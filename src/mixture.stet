@@ -36,6 +36,14 @@ pub spec fn Mixture.has_molecules_of(self, other: Mixture) -> Bool {
     and every i in 0..@molecules.size { @molecules[i].kind == other.molecules[i].kind }
 }
 
+pub spec fn Mixture.differs_only_at(self, other: Mixture, changed: [Place]) -> Bool {
+  @has_molecules_of(other) and every place: Place {
+    changed.has(place)
+      or (@state_at(place) == other.state_at(place)
+        and @partner_at(place) == other.partner_at(place))
+  }
+}
+
 pub fn Mixture.new() -> Mixture { Mixture {} }
 
 pub fn Mixture.site(self, place: Place) -> Site { @molecules[place.molecule].sites[place.site] }

@@ -39,18 +39,22 @@ pub spec fn Pattern.names(self, place: Place) -> Bool {
 }
 
 // Whether a part of the pattern asks for this bond.
-pub spec fn Pattern.joins(self, one: Place, other: Place) -> Bool {
+pub fn Pattern.joins(self, one: Place, other: Place) -> Bool {
   one.molecule < @parts.size
-    and any test in @parts[one.molecule].tests { test.site == one.site and test.link == :to(other) }
+    and @parts[one.molecule].tests.any(test => test.site == one.site and test.link == :to(other))
 }
 
 // It has a part, it tests no site twice, and each bond joins two sites and is recorded at both.
-pub spec fn Pattern.is_well_formed(self) -> Bool {
+pub fn Pattern.is_well_formed(self) -> Bool {
   @parts.size > 0 and every molecule, part in @parts {
     every at, test in part.tests {
       place = Place { molecule, site: test.site }
       (every earlier in 0..at { part.tests[earlier].site != test.site })
-        and if test.link is some(:to(other)) { other != place and @joins(other, place) }
+        and if test.link is some(:to(other)) {
+          other != place and @joins(other, place)
+        } else {
+          true
+        }
     }
   }
 }
@@ -81,6 +85,13 @@ pub spec fn Pattern.is_match(self, mixture: Mixture, molecules: [Size]) -> Bool 
   molecules.size == @parts.size and are_distinct(molecules) and every at, part in @parts {
     mixture.kind_at(molecules[at]) == part.kind
       and every test in part.tests { test.holds(mixture, molecules[at], molecules) }
+  }
+}
+
+// A match's root is the molecule that it has for the first part.
+pub spec fn Pattern.has_match_at(self, mixture: Mixture, root: Int) -> Bool {
+  any molecules: List<Size> {
+    @is_match(mixture, molecules) and molecules.size > 0 and molecules[0] == root
   }
 }
 
