@@ -32,11 +32,7 @@ pub fn match_at(form: Pattern, mixture: Mixture, root: Size) -> List<Size>? {
 
     molecule = mixture.molecules[molecules[at]]
     if molecule.kind != part.kind { return none }
-    for tested, test in part.tests {
-      invariant every passed in 0..tested {
-        part.tests[passed].holds(mixture, molecules[at], molecules)
-      }
-
+    for test in part.tests {
       invariant every other: List<Size> {
         if form.is_match(mixture, other) and other.first() == root { molecules.is_prefix_of(other) }
       }

@@ -1,4 +1,6 @@
 // A pattern describes some molecules, and mentions only the sites that matter.
+part proofs/pattern
+
 import ./kinds { Kind }
 import ./mixture { Mixture, Place }
 
@@ -38,6 +40,13 @@ pub spec fn Pattern.names(self, place: Place) -> Bool {
     and any test in @parts[place.molecule].tests { test.site == place.site }
 }
 
+// What the pattern asks of a site, which may be nothing.
+pub spec fn Pattern.test_at(self, place: Place) -> Test {
+  silent = Test { site: place.site }
+  part = @parts.get(place.molecule) else return silent
+  part.tests.first_where(test => test.site == place.site) else silent
+}
+
 // Whether a part of the pattern asks for this bond.
 pub fn Pattern.joins(self, one: Place, other: Place) -> Bool {
   one.molecule < @parts.size
@@ -67,9 +76,7 @@ pub spec fn Test.holds(self, mixture: Mixture, molecule: Size, molecules: [Size]
     none => true
     some(:free) => partner is none
     some(:bound) => partner is not none
-    some(:to(other)) => partner is some(end)
-      and end.site == other.site
-      and molecules.get(other.molecule) == end.molecule
+    some(:to(other)) => partner is some(end) and is_at(other, molecules, end)
   }
 }
 
@@ -101,6 +108,11 @@ pub fn locate(place: Place, molecules: [Size]) -> Place {
   claim result.molecule == molecules[place.molecule] and result.site == place.site
 
   Place { ..place, molecule: molecules[place.molecule] }
+}
+
+// Whether a place in a pattern is this one in the mixture.
+pub spec fn is_at(named: Place, molecules: [Size], place: Place) -> Bool {
+  molecules.get(named.molecule) == place.molecule and named.site == place.site
 }
 
 // Adds the molecules that the pattern describes. Where it's silent, a site is free and in its first

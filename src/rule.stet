@@ -1,6 +1,8 @@
 // A rule turns a match of its left side into a match of its right side.
+part proofs/rule
+
 import ./mixture { Mixture, Place }
-import ./pattern { Link, Pattern, Test, locate }
+import ./pattern { Link, Part, Pattern, Test, is_at, locate }
 import ./pieces
 
 pub type Rate = F64 where it.is_finite() and it >= 0.0
@@ -12,11 +14,13 @@ pub type Rule {
   pub readonly name: Text,
   pub readonly rate: Rate,
   pub readonly left: Pattern,
+  right: ProofOnly<Pattern>,
   // How many matches of the left side are one and the same match of the rule.
   pub readonly symmetry: i128,
   actions: List<Action>,
 }
   claim every action in @actions { action.is_within(@left) }
+  claim are_sides(@left, @right) and is_plan(@actions, @left, @right)
 
 pub table RuleError   | message: Str {
   different_molecules | "both sides need the same molecules, in the same order"
@@ -35,6 +39,8 @@ spec fn Action.is_within(self, left: Pattern) -> Bool {
 fn mentions(test: Test) -> (Size, Bool, Bool) { (test.site, test.state is none, test.link is none) }
 
 fn check_sides(left: Pattern, right: Pattern) {
+  claim if succeeds { have_same_sites(left, right) }
+
   if left.parts.map(part => part.kind) != right.parts.map(part => part.kind) {
     fail RuleError.different_molecules
   }
@@ -50,18 +56,37 @@ fn check_sides(left: Pattern, right: Pattern) {
 
 // Releases come first, so that a site is free by the time that it takes a new partner.
 fn actions_between(left: Pattern, right: Pattern) -> List<Action> {
+  proved require are_sides(left, right)
   claim every action in result { action.is_within(left) }
+  claim is_plan(result, left, right)
 
+  proof pattern.each_test_is_found(left)
+  proof pattern.each_test_is_found(right)
+  proof new_bonds_go_both_ways(left, right)
   var releases = List<Action>(), others = List<Action>(), first_ends = Set<Place>()
+  spec var done: [Place] = []
   for molecule, part in left.parts {
     invariant every end in first_ends { left.names(end) }
+    invariant every named: Place {
+      if left.names(named) and named.molecule < molecule { done.has(named) }
+    }
+
+    invariant is_plan_for(done, releases, others, first_ends, left, right)
 
     for at, before in part.tests {
       invariant every action in releases + others { action.is_within(left) }
       invariant every end in first_ends { left.names(end) }
+      invariant every named: Place {
+        if left.names(named) and named.molecule < molecule { done.has(named) }
+      }
+
+      invariant every test in part.tests[..at] { done.has(Place { molecule, site: test.site }) }
+      invariant is_plan_for(done, releases, others, first_ends, left, right)
 
       after = right.parts[molecule].tests[at]
       place = Place { molecule, site: before.site }
+      prove left.test_at(place) == before and right.test_at(place) == after
+      spec done = done + [place]
       if after.state != before.state and after.state is some(state) {
         others.push(:set_state(place, state))
       }
@@ -73,6 +98,7 @@ fn actions_between(left: Pattern, right: Pattern) -> List<Action> {
     }
   }
 
+  proof plan_is_complete(done, releases, others, first_ends, left, right)
   releases + others
 }
 
@@ -98,11 +124,19 @@ fn overlay(left: Pattern, right: Pattern) -> Pattern {
 }
 
 pub fn Rule.new(name: Str, left: Pattern, right: Pattern, rate: Rate) -> Rule {
-  claim if succeeds { result.left == left }
+  require left.is_well_formed() and right.is_well_formed()
+  claim if succeeds { result.left == left and result.right == right }
 
   check_sides(left, right)
   symmetry = pieces.symmetry(overlay(left, right)) else fail RuleError.too_symmetric
-  Rule { name, rate, left, symmetry, actions: actions_between(left, right) }
+  Rule {
+    name,
+    rate,
+    left,
+    right: proof_only(right),
+    symmetry,
+    actions: actions_between(left, right),
+  }
 }
 
 // Whether the rule names this site of the mixture, when it's matched to these molecules.
@@ -112,9 +146,37 @@ spec fn Rule.names(self, molecules: [Size], place: Place) -> Bool {
   }
 }
 
+// Whether the rule changes the bond of this site of the mixture.
+spec fn Rule.rebinds(self, molecules: [Size], place: Place) -> Bool {
+  any named: Place {
+    is_at(named, molecules, place) and @left.test_at(named).link != @right.test_at(named).link
+  }
+}
+
+// Whether each site of these molecules has gone from `before` to what the right side says.
+pub spec fn Rule.has_rewritten(self, before: Mixture, after: Mixture, molecules: [Size]) -> Bool {
+  every named: Place {
+    if named.molecule < molecules.size {
+      wanted = @right.test_at(named)
+      place = Place { ..named, molecule: molecules[named.molecule] }
+      (was, now) = (before.partner_at(place), after.partner_at(place))
+      after.state_at(place) == (wanted.state else before.state_at(place)) and match wanted.link {
+        some(:free) => now is none
+        some(:to(other)) => now is some(end) and is_at(other, molecules, end)
+        // The bond stays, unless the rule breaks it from its other end.
+        some(:bound) | none => now
+          == if was is some(end) and @rebinds(molecules, end) { none } else { was }
+      }
+    }
+  }
+}
+
 // Rewrites a match of the left side, and returns the sites that it changed.
 pub fn Rule.fire(self, edit mixture: Mixture, molecules: [Size]) -> List<Place> {
   claim mixture.has_molecules_of(old mixture)
+  claim if @left.is_match(old mixture, molecules) {
+    @has_rewritten(old mixture, mixture, molecules)
+  }
 
   // A site that the rule doesn't name keeps its state. It keeps its bond too, except that it may
   // lose one to a site that the rule names.
@@ -138,7 +200,13 @@ pub fn Rule.fire(self, edit mixture: Mixture, molecules: [Size]) -> List<Place> 
   }
 
   var changed = List<Place>()
-  for action in @actions {
+  for at, action in @actions {
+    invariant if pattern.are_distinct(molecules) {
+      has_states_from(@actions[..at], old mixture, mixture, molecules)
+    }
+
+    invariant has_bonds_from(@actions[..at], old mixture, mixture, molecules)
+
     match action {
       :release(named) => {
         place = locate(named, molecules)
@@ -157,6 +225,12 @@ pub fn Rule.fire(self, edit mixture: Mixture, molecules: [Size]) -> List<Place> 
         changed.push(place)
       }
     }
+  }
+
+  prove if @left.is_match(old mixture, molecules) {
+    @has_rewritten(old mixture, mixture, molecules)
+  } by {
+    plan_gives_right_side(self, old mixture, mixture, molecules)
   }
 
   changed

@@ -39,6 +39,12 @@ test "two sites with unnamed partners may turn out to hold each other" {
   expect fired("A(x[_]), B(x[_]) -> {pair}", pair) == mixture_of(pair)
 }
 
+test "a [_] that's kept is freed after all, if the same rule releases its partner" {
+  rule = "A(x[_]), B(x[_]) -> A(x[.]), B(x[_])"
+  expect fired(rule, "A(x[1]), B(x[1])") == mixture_of("A(), B()")
+  expect fired(rule, "A(x[1], y[2]), B(x[2], y[1])") == mixture_of("A(y[2]), B(x[2])")
+}
+
 test "a rule is symmetric only where both sides are, in the same way" {
   expect rule_of("A(x[.]), A(x[.]) -> A(x[1]), A(x[1])").symmetry == 2
   expect rule_of("A(x[1]), A(x[1]) -> A(x[.]), A(x[.])").symmetry == 2
