@@ -24,6 +24,8 @@ pub type Simulation {
   // This is drawn as soon as the last firing is done, so that pausing a run doesn't change it.
   upcoming: Upcoming? = none,
 }
+  claim @left_sides.size == @model.rules.size
+    and every at, rule in @model.rules { @left_sides[at].whole == rule.left }
 
 pub fn Simulation.new(take model: Model, seed: u64) -> Simulation {
   mixture = model.starting_mixture()
@@ -67,6 +69,15 @@ fn Simulation.plan_after(edit self, now: F64) {
 
 // Fires the next rule, unless that would be after the deadline or no rule can fire.
 pub fn Simulation.fire_by(edit self, deadline: F64) -> Firing? {
+  claim if succeeds and result is none { @mixture == old @mixture }
+
+  // A rule only fires on a match of its left side, and leaves it as its right side says.
+  claim if succeeds and result is some(firing) {
+    fired = @model.rules[firing.rule]
+    fired.left.is_match(old @mixture, firing.molecules)
+      and fired.has_rewritten(old @mixture, @mixture, firing.molecules)
+  }
+
   Upcoming { time, rule } = try @upcoming
   if time > deadline { return none }
 

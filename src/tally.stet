@@ -20,7 +20,13 @@ pub type Tally {
 }
 
 // A pattern that a Tally tracks.
-pub type Tracked { pub readonly term_id: Size, pieces: List<Piece>, form_ids: List<Size> }
+pub type Tracked {
+  pub readonly whole: Pattern,
+  pub readonly term_id: Size,
+  pieces: List<Piece>,
+  form_ids: List<Size>,
+}
+  claim pieces.is_split(@pieces, @whole) and every piece in @pieces { piece.form.is_well_formed() }
 
 pub fn Tally.new() -> Tally { Tally {} }
 
@@ -40,12 +46,15 @@ fn side_by_side(found: [Piece]) -> Pattern {
 }
 
 pub fn Tally.track(edit self, whole: Pattern, mixture: Mixture) -> Tracked {
-  require not whole.parts.is_empty()
+  require whole.is_well_formed()
+  claim result.whole == whole
 
   found = pieces.split(whole)
-  form_ids = found.map(piece => @census.track(piece.form, mixture))
+  var form_ids = List<Size>()
+  for piece in found { form_ids.push(@census.track(piece.form, mixture)) }
+
   if @terms.position(form_ids) is some(term_id) {
-    return Tracked { term_id, pieces: found, form_ids }
+    return Tracked { whole, term_id, pieces: found, form_ids }
   }
 
   var term = Term { form_id: form_ids[0] }
@@ -58,7 +67,7 @@ pub fn Tally.track(edit self, whole: Pattern, mixture: Mixture) -> Tracked {
   }
 
   @terms[form_ids] = term
-  Tracked { term_id: @terms.size - 1, pieces: found, form_ids }
+  Tracked { whole, term_id: @terms.size - 1, pieces: found, form_ids }
 }
 
 pub fn Tally.update(edit self, mixture: Mixture, changed: [Place]) {
@@ -82,16 +91,29 @@ pub fn Tally.counts(self) -> List<i128>? {
 // Returns one match, each as likely as any other. The pattern's count has to be above 0, since this
 // draws a match for each piece until no two of them share a molecule.
 pub fn Tally.draw(self, tracked: Tracked, mixture: Mixture, edit rng: Rng) -> List<Size> {
-  var molecules = List.filled(tracked.pieces.sum(piece => piece.members.size), Size(0))
+  claim tracked.whole.is_match(mixture, result)
+
+  var molecules = List.filled(tracked.whole.parts.size, Size(0))
   loop {
     for at, piece in tracked.pieces {
+      invariant every done in 0..at { tracked.pieces[done].is_matched_in(mixture, molecules) }
+
       roots = @census.roots[tracked.form_ids[at]]
       root = roots.key_at(rng.below(roots.size))
       found = matching.match_at(piece.form, mixture, root) else panic("the census is up to date")
-      for part, molecule in found { molecules[piece.members[part]] = molecule }
+      spec before = molecules
+      for part, molecule in found {
+        invariant every done in 0..part { molecules.get(piece.members[done]) == found[done] }
+        invariant every other: Size {
+          piece.members.has(other) or molecules.get(other) == before.get(other)
+        }
+
+        molecules[piece.members[part]] = molecule
+      }
     }
 
     if molecules.all(molecule => molecules.count(other => other == molecule) == 1) {
+      proof pieces.pieces_make_a_match(tracked.pieces, tracked.whole, mixture, molecules)
       return molecules
     }
   }

@@ -30,3 +30,23 @@ proof fn no_bond_leaves(piece: Piece, whole: Pattern) {
   require piece.is_from(whole)
   claim is_closed(piece.members, whole)
 }
+
+// Whether `molecules` has a match of this piece, at the positions of its members.
+pub spec fn Piece.is_matched_in(self, mixture: Mixture, molecules: [Size]) -> Bool {
+  any found: List<Size> {
+    @form.is_match(mixture, found)
+      and every at, member in @members { molecules.get(member) == found.get(at) }
+  }
+}
+
+pub proof fn pieces_make_a_match(
+  found: [Piece],
+  whole: Pattern,
+  mixture: Mixture,
+  molecules: [Size],
+) {
+  require is_split(found, whole), molecules.size == whole.parts.size
+  require every molecule in molecules { molecules.count(other => other == molecule) == 1 }
+  require every piece in found { piece.is_matched_in(mixture, molecules) }
+  claim whole.is_match(mixture, molecules)
+}
