@@ -23,7 +23,8 @@ pub type Census {
 
 spec fn Census.is_right_at(self, mixture: Mixture, form_id: Int, root: Size) -> Bool {
   roots = @roots.get(form_id) else return false
-  roots.has(root) == @forms.key_at(form_id).has_match_at(mixture, root)
+  form = @forms.keys().get(form_id) else return false
+  roots.has(root) == form.has_match_at(mixture, root)
 }
 
 // Whether each form's roots are just the molecules at which it has a match.
@@ -33,9 +34,23 @@ pub spec fn Census.is_current(self, mixture: Mixture) -> Bool {
   }
 }
 
+pub spec fn Census.form_at(self, form_id: Size) -> Pattern? { @forms.keys().get(form_id) }
+
 pub fn Census.new() -> Census { Census {} }
 
 pub fn Census.form(self, form_id: Size) -> read Pattern { @forms.key_at(form_id) }
+
+pub fn Census.count(self, form_id: Size) -> Size {
+  claim every mixture: Mixture {
+    if @is_current(mixture) {
+      @form_at(form_id) is some(form) and result == form.fresh_count(mixture)
+    }
+  } by {
+    roots_are_counted(@roots[form_id], @forms.key_at(form_id), mixture)
+  }
+
+  @roots[form_id].size
+}
 
 fn add_readers(edit readers: Readers, form_id: Size, form: Pattern) {
   claim lists_all_of(readers, old readers) and is_indexed(readers, form_id, form.parts)
@@ -60,7 +75,10 @@ fn add_readers(edit readers: Readers, form_id: Size, form: Pattern) {
 pub fn Census.track(edit self, form: Pattern, mixture: Mixture) -> Size {
   require form.is_well_formed()
   claim if (old self).is_current(mixture) { @is_current(mixture) }
-  claim result < @roots.size and @form(result) == form
+  claim @form_at(result) == form
+  claim every other: Size {
+    if (old self).form_at(other) is some(kept) { @form_at(other) == kept }
+  }
 
   if @forms.position(form) is some(known) { return known }
 
@@ -84,6 +102,7 @@ pub fn Census.track(edit self, form: Pattern, mixture: Mixture) -> Size {
 // Takes the mixture as it is after the change. That's enough to find a match that was lost, too:
 // of its changed sites, the one nearest the root still has all the bonds that lead there.
 pub fn Census.update(edit self, mixture: Mixture, changed: [Place]) {
+  claim every form_id: Size { @form_at(form_id) == (old self).form_at(form_id) }
   claim every before: Mixture {
     if (old self).is_current(before) and mixture.differs_only_at(before, changed) {
       @is_current(mixture)

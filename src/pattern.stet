@@ -102,6 +102,11 @@ pub spec fn Pattern.has_match_at(self, mixture: Mixture, root: Int) -> Bool {
   }
 }
 
+// Tries every molecule as the root. For a connected pattern, that's how many matches there are.
+pub spec fn Pattern.fresh_count(self, mixture: Mixture) -> Int {
+  range_list(0, mixture.molecules.size).count(root => @has_match_at(mixture, root))
+}
+
 // A match of a pattern is a list of molecules, with one for each part. This returns where a place
 // in the pattern is in the mixture.
 pub fn locate(place: Place, molecules: [Size]) -> Place {

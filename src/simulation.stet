@@ -26,6 +26,11 @@ pub type Simulation {
 }
   claim @left_sides.size == @model.rules.size
     and every at, rule in @model.rules { @left_sides[at].whole == rule.left }
+  claim @shapes.size == @model.shapes.size
+    and every at, shape in @model.shapes { @shapes[at].whole == shape.piece.form }
+  claim every tracked in @left_sides + @shapes { @tally.tracks(tracked) }
+  // No match and no count is ever out of date.
+  claim @tally.is_current(@mixture) and @tally.are_fresh(@counts, @mixture)
 
 pub fn Simulation.new(take model: Model, seed: u64) -> Simulation {
   mixture = model.starting_mixture()
@@ -45,10 +50,17 @@ fn Simulation.distinct_count(self, tracked: Tracked, symmetry: i128) -> i128 {
 }
 
 pub fn Simulation.match_count(self, rule: Size) -> i128 {
+  spec found = result * @model.rules[rule].symmetry
+  claim found == @counts[@left_sides[rule].term_id]
+  claim if @left_sides[rule].pieces is [piece] { found == piece.form.fresh_count(@mixture) }
+
   @distinct_count(@left_sides[rule], @model.rules[rule].symmetry)
 }
 
 pub fn Simulation.shape_count(self, shape: Size) -> i128 {
+  spec found = result * @model.shapes[shape].piece.symmetry
+  claim if @shapes[shape].pieces is [piece] { found == piece.form.fresh_count(@mixture) }
+
   @distinct_count(@shapes[shape], @model.shapes[shape].piece.symmetry)
 }
 
@@ -71,11 +83,13 @@ fn Simulation.plan_after(edit self, now: F64) {
 pub fn Simulation.fire_by(edit self, deadline: F64) -> Firing? {
   claim if succeeds and result is none { @mixture == old @mixture }
 
-  // A rule only fires on a match of its left side, and leaves it as its right side says.
+  // A rule only fires on a match of its left side, leaves it as its right side says, and reports
+  // every site that it changed.
   claim if succeeds and result is some(firing) {
     fired = @model.rules[firing.rule]
     fired.left.is_match(old @mixture, firing.molecules)
       and fired.has_rewritten(old @mixture, @mixture, firing.molecules)
+      and @mixture.differs_only_at(old @mixture, firing.changed)
   }
 
   Upcoming { time, rule } = try @upcoming
@@ -84,6 +98,7 @@ pub fn Simulation.fire_by(edit self, deadline: F64) -> Firing? {
   molecules = @tally.draw(@left_sides[rule], @mixture, edit @rng)
   changed = @model.rules[rule].fire(edit @mixture, molecules)
   @tally.update(@mixture, changed)
+  @counts.clear()  // If counting again fails, the old counts mustn't be read.
   @plan_after(time)
   Firing { time, rule, molecules, changed }
 }

@@ -18,15 +18,44 @@ pub type Tally {
   census: Census = Census(),
   terms: Map<List<Size>, Term> = Map(),  // The key is the pieces' form ids. The position is an id.
 }
+  claim every form_ids, term in @terms {
+    if form_ids is [form_id] { term == Term { form_id } }
+  }
 
 // A pattern that a Tally tracks.
 pub type Tracked {
   pub readonly whole: Pattern,
   pub readonly term_id: Size,
-  pieces: List<Piece>,
+  pub readonly pieces: List<Piece>,
   form_ids: List<Size>,
 }
   claim pieces.is_split(@pieces, @whole) and every piece in @pieces { piece.form.is_well_formed() }
+
+pub spec fn Tally.is_current(self, mixture: Mixture) -> Bool { @census.is_current(mixture) }
+
+// What a term comes to, if its first piece is counted afresh and not from the census's roots.
+spec fn Tally.fresh_count(self, term: Term, earlier: [i128], mixture: Mixture) -> Int? {
+  form = try @census.form_at(term.form_id)
+  first = form.fresh_count(mixture)
+  pairs = if term.rest is some(rest) { first * count_of(rest, earlier) } else { first }
+  pairs - term.overlaps.sum(overlap => count_of(overlap, earlier))
+}
+
+spec fn count_of(term_id: Size, counts: [i128]) -> Int { counts.get(term_id) else 0 }
+
+pub spec fn Tally.are_fresh(self, counts: [i128], mixture: Mixture) -> Bool {
+  counts.size <= @terms.size and every term_id, count in counts {
+    @fresh_count(@terms.value_at(term_id), counts[..term_id], mixture) is some(fresh)
+      and count == fresh
+  }
+}
+
+// Whether the pattern's term is just the count of its piece, if it only has one.
+pub spec fn Tally.tracks(self, tracked: Tracked) -> Bool {
+  [piece] = tracked.pieces else return true
+  some([form_id]) = @terms.keys().get(tracked.term_id) else return false
+  @census.form_at(form_id) == piece.form
+}
 
 pub fn Tally.new() -> Tally { Tally {} }
 
@@ -47,11 +76,24 @@ fn side_by_side(found: [Piece]) -> Pattern {
 
 pub fn Tally.track(edit self, whole: Pattern, mixture: Mixture) -> Tracked {
   require whole.is_well_formed()
-  claim result.whole == whole
+  claim result.whole == whole and @tracks(result)
+  claim every other: Tracked {
+    if (old self).tracks(other) { @tracks(other) }
+  }
+
+  claim if (old self).is_current(mixture) { @is_current(mixture) }
 
   found = pieces.split(whole)
   var form_ids = List<Size>()
-  for piece in found { form_ids.push(@census.track(piece.form, mixture)) }
+  for at, piece in found {
+    invariant form_ids.size == at
+    invariant every done in 0..at { @census.form_at(form_ids[done]) == found[done].form }
+    invariant every other: Tracked {
+      if (old self).tracks(other) { @tracks(other) }
+    }
+
+    form_ids.push(@census.track(piece.form, mixture))
+  }
 
   if @terms.position(form_ids) is some(term_id) {
     return Tracked { whole, term_id, pieces: found, form_ids }
@@ -62,6 +104,10 @@ pub fn Tally.track(edit self, whole: Pattern, mixture: Mixture) -> Tracked {
     rest = side_by_side(found[1..])
     term.rest = @track(rest, mixture).term_id
     for overlap in overlaps.between(rest, found[0].form) {
+      invariant every other: Tracked {
+        if (old self).tracks(other) { @tracks(other) }
+      }
+
       term.overlaps.push(@track(overlap, mixture).term_id)
     }
   }
@@ -71,17 +117,40 @@ pub fn Tally.track(edit self, whole: Pattern, mixture: Mixture) -> Tracked {
 }
 
 pub fn Tally.update(edit self, mixture: Mixture, changed: [Place]) {
+  claim every other: Tracked {
+    if (old self).tracks(other) { @tracks(other) }
+  }
+
+  claim every before: Mixture {
+    if (old self).is_current(before) and mixture.differs_only_at(before, changed) {
+      @is_current(mixture)
+    }
+  }
+
   @census.update(mixture, changed)
 }
 
 // Returns the number of matches for each term id, counting symmetric ones separately. It's none if
 // there are too many to count.
 pub fn Tally.counts(self) -> List<i128>? {
+  claim every mixture: Mixture {
+    if @is_current(mixture) and result is some(found) { @are_fresh(found, mixture) }
+  }
+
   var counts = List<i128>()
-  for _, term in @terms {
-    var count = i128(@census.roots[term.form_id].size)
+  for term_id in 0..@terms.size {
+    invariant counts.size == term_id
+
+    term = @terms.value_at(term_id)
+    var count = i128(@census.count(term.form_id))
     if term.rest is some(rest) { count = try count.checked_mul(counts[rest]) }
-    for overlap in term.overlaps { count -= counts[overlap] }
+    spec pairs = count
+    for at, overlap in term.overlaps {
+      invariant count == pairs - term.overlaps[..at].sum(done => count_of(done, counts))
+
+      count -= counts[overlap]
+    }
+
     counts.push(count)
   }
 

@@ -140,3 +140,26 @@ proof fn looking_around_is_enough(
     }
   }
 }
+
+proof fn roots_are_counted(roots: Set<Size>, form: Pattern, now: Mixture) {
+  require every root: Size { roots.has(root) == form.has_match_at(now, root) }
+  claim roots.size == form.fresh_count(now)
+
+  fresh = range_list(0, now.molecules.size).filter(root => form.has_match_at(now, root))
+  kept = roots.keys().map(root => Int(root))
+  prove every later in 0..kept.size {
+    every earlier in 0..later { kept[earlier] != kept[later] }
+  }
+
+  prove every root in kept {
+    0 <= root < now.molecules.size and form.has_match_at(now, root)
+  }
+
+  prove every root in kept { fresh.has(root) } by {
+    prove range_list(0, now.molecules.size)[root] == root
+  }
+
+  prove every root in fresh { kept.has(root) }
+  pigeonhole(kept, root => root, fresh)
+  pigeonhole(fresh, root => root, kept)
+}
