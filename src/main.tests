@@ -45,6 +45,20 @@ test "check lists each rule's distinct matches" with scenarios {
   })
 }
 
+test "check gives each rule its own matches and activity" with scenarios {
+  expected = """
+    rule          symmetry  matches   rate  activity
+    land                 1      100     10      1000
+    land.reverse         1        0      5         0
+    lift                 1        0  0.002         0
+
+    """
+
+  with_tool(() => {
+    expect run_command("check walker") == CommandResult { stdout: expected }
+  })
+}
+
 test "run prints a row for each sample, even once nothing can fire" with scenarios {
   with_tool(() => {
     expect run_command("run dimers --until 100 --samples 3 --seed 1") == CommandResult {
@@ -123,6 +137,27 @@ test "story lists the steps, what each needed and what it changed" with scenario
   with_tool(() => {
     write_file("courier", courier)
     expect run_command("story courier arrived --until 99 --seed 1")
+      == CommandResult { stdout: expected }
+  })
+}
+
+test "the example's story is the one in the README" with scenarios {
+  expected = """
+    arrived formed at time 0.670732, on firing 543, from Foot#547, Track#553
+
+    step  time      rule  needs  changes
+       1  0.126959  land  -      Foot#548.sole binds Track#550.dock
+       2  0.277059  lift  1      Foot#547.sole releases Track#549.dock, Fuel#1103.charge becomes spent
+       3  0.308917  land  1,2    Foot#547.sole binds Track#551.dock
+       4  0.409716  lift  1,3    Foot#548.sole releases Track#550.dock, Fuel#1126.charge becomes spent
+       5  0.422032  land  3,4    Foot#548.sole binds Track#552.dock
+       6  0.52068   lift  3,5    Foot#547.sole releases Track#551.dock, Fuel#1391.charge becomes spent
+       7  0.670732  land  5,6    Foot#547.sole binds Track#553.dock
+
+    """
+
+  with_tool(() => {
+    expect run_command("story walker arrived --until 8 --seed 1")
       == CommandResult { stdout: expected }
   })
 }

@@ -11,6 +11,10 @@ type Graph = List<Molecule>
 
 fn printed_rows(formation: Formation, sample: Model) -> List<Row> {
   printed = describe("made", formation, tell(formation, sample.rules), sample)
+  members = formation.molecules.sorted()
+    .map(molecule => molecule_name(formation.history.start.molecules, molecule))
+  expect printed.lines()[0].ends_with("from {members.join(", ")}")
+
   printed.lines()[3..].map(line => {
     cells = line.words().list()
     Row {
@@ -66,9 +70,12 @@ fn needed_steps(tested: Pattern, molecules: [Size], graphs: [Graph]) -> List<Int
   needed
 }
 
+fn molecule_name(graph: [Molecule], molecule: Size) -> Text {
+  "{["A", "B"][graph[molecule].kind]}#{molecule + 1}"
+}
+
 fn site_name(graph: Graph, place: Place) -> Text {
-  kind = ["A", "B"][graph[place.molecule].kind]
-  "{kind}#{place.molecule + 1}.{["x", "y", "s"][place.site]}"
+  "{molecule_name(graph, place.molecule)}.{["x", "y", "s"][place.site]}"
 }
 
 // Lists each bond from both of its ends.
