@@ -59,6 +59,33 @@ pub fn random_sides(edit rng: Rng) -> Sides {
   Sides { left: filled_in(edit rng, left), right: filled_in(edit rng, right) }
 }
 
+// A ring of one kind of molecule, whose third sites differ in small ways or not at all.
+pub fn nearly_symmetric(edit rng: Rng) -> Pattern {
+  var ring = samples.pattern_of("A(x[1], y[1]) * {rng.between(2, 4)} by x to y")
+  states: [Size?; 3] = [none, 0, 1]
+  links: [Link?; 3] = [none, :free, :bound]
+  usual = Test { site: 2, state: states[rng.below(3)], link: links[rng.below(3)] }
+  for edit part in ring.parts {
+    var test = copy usual
+    if rng.chance(0.2) { test.state = states[rng.below(3)] }
+    if rng.chance(0.2) { test.link = links[rng.below(3)] }
+    if test.state is not none or test.link is not none { part.put(test) }
+  }
+
+  // Half of them have their bonds dealt out again.
+  if rng.chance(0.5) {
+    var ends = List.filled_by(2 * ring.parts.size, at => Place { molecule: at / 2, site: at % 2 })
+    if ring.parts.size == 4 {
+      ends.append(List.filled_by(4, molecule => Place { molecule, site: 2 }))
+    }
+
+    rng.shuffle(edit ends)
+    for pair in ends.chunks(2) { ring.join(pair[0], pair[1]) }
+  }
+
+  ring
+}
+
 fn bystanders(edit rng: Rng, planted: Pattern) -> Pattern {
   others = outline(edit rng, 6 - planted.parts.size, mention_chance: 0.8)
   filled_in(edit rng, others)

@@ -1,6 +1,6 @@
 // Slow and obvious versions of matching and rewriting, which share no logic with the real ones.
 import ./mixture { Molecule, Place }
-import ./pattern { Pattern, Test }
+import ./pattern { Part, Pattern, Test }
 
 // Whether these molecules will do for the pattern's first parts. A bond to a later part is left for
 // when that part is chosen.
@@ -83,4 +83,25 @@ pub fn distinct_matches(left: Pattern, right: Pattern, graph: [Molecule]) -> i12
   }))
 
   Set.of(roles).size
+}
+
+pub fn all_orders(size: Int) -> List<List<Size>> {
+  var orders: List<List<Size>> = [[]]
+  for next in 0..size {
+    orders = orders.flat_map(
+      order => List.filled_by(next + 1, at => order[..at] + [Size(next)] + order[at..])
+    )
+  }
+
+  orders
+}
+
+// Writes the same pattern with each part moved to its position in `order`.
+pub fn reordered(written: Pattern, order: [Size]) -> Pattern {
+  var moved = copy written
+  for at, part in written.parts {
+    moved.parts[order[at]] = Part { kind: part.kind, tests: tests_on(written, at, order) }
+  }
+
+  moved
 }

@@ -1,3 +1,6 @@
+import random
+import ./generated
+import ./reference { reordered }
 import ./samples { mixture_of, pattern_of }
 
 fn rule_of(source: Str) -> Rule {
@@ -54,8 +57,25 @@ test "a rule is symmetric only where both sides are, in the same way" {
   ).symmetry == 4
 }
 
+test "a rule's symmetry counts the orders that leave it the same, however it's written" (
+  seed: u64,
+) {
+  var rng = random.new(seed)
+  sides = generated.random_sides(edit rng)
+  rewritings = reference.all_orders(sides.left.parts.size)
+    .map(order => (reordered(sides.left, order), reordered(sides.right, order)))
+  expected = rewritings.count(same => same == (sides.left, sides.right))
+  for (left, right) in rewritings { expect Rule("random", left, right, 1.0).symmetry == expected }
+}
+
+test "a rule with too many symmetries to count is refused" {
+  crowd = "A()" + ", A()".repeat(33)
+  expect rule_of("{crowd} -> {crowd}") fails :too_symmetric
+}
+
 expect rule_of("A(), B() -> A()") fails :different_molecules
 expect rule_of("A(), B() -> B(), A()") fails :different_molecules
 expect rule_of("A() -> A(x[.])") fails :different_sites
 expect rule_of(`A(s[.]) -> A(s{p}[.])`) fails :different_sites
+expect rule_of(`A(s{u}) -> A(s{p}[.])`) fails :different_sites
 expect rule_of("A(x[.]) -> A(x[_])") fails :unknown_partner
