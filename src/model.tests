@@ -1,4 +1,5 @@
 import ./samples { mixture_of }
+import ./simulation { Simulation }
 
 const molecules = `molecule A(x, y, s{u, p}) molecule B(x, y, s{u, p})`
 const docking = "rule dock: A(x[.]), B(x[.]) <-> A(x[1]), B(x[1]) @ 1e-3, 2.5"
@@ -38,13 +39,14 @@ test "a mistake in a statement is pointed out" {
   expect error_in("shape time: A()") == "2:7: time is the first column's name"
 }
 
-test "a damaged model is read or refused, without a panic" (position: u16, new_byte: Ascii?) {
+test "a damaged model is run or refused, without a panic" (position: u16, new_byte: Ascii?) {
   var source =
     copy "{molecules} start 2 A(x[1]), B(y[1]) * 2 by x to y {docking} shape s: A(x[_])".bytes
   at = Int(position) % source.size
   if new_byte is some(byte) { source[at] = byte } else { source.truncate(at) }
   model = parse(source.utf8_lossy()) catch _ { return }
-  _ = model.starting_mixture()
+  var run = Simulation(model, seed: 1)
+  for _ in 0..5 { _ = run.fire_by(F64.infinity()) }
 }
 
 test "a starting bond needs a partner" {

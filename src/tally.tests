@@ -47,6 +47,17 @@ test "each match is drawn as often as any other" {
   expect draws.all((_, count) => (count - 2000).abs() < 155)  // Four standard deviations.
 }
 
+test "draws are spread over all of a large mixture" {
+  mixture = monomers(100_000)
+  var rng = random.new(1), tally = Tally(), draws_by_tenth = [0; 10]
+  tracked = tally.track(pattern_of("A(x[.])"), mixture)
+  for _ in 0..10_000 {
+    draws_by_tenth[tally.draw(tracked, mixture, edit rng)[0] / 10_000] += 1
+  }
+
+  expect draws_by_tenth.all(count => (count - 1000).abs() < 120)  // Four standard deviations.
+}
+
 // `N` stands for a bond's number.
 const small_pieces: List<Text> = [
   "A()",
