@@ -1,12 +1,11 @@
 import random
 import ./generated
+import ./model { Model }
+import ./pieces
 import ./reference
+import ./samples { pattern_of }
 
-test "it stops at the first new match after the time, and remembers every site" (seed: u64) {
-  var rng = random.new(seed)
-  rules = generated.random_rules(edit rng)
-  model = generated.random_model(edit rng, rules)
-  form = model.shapes[rng.below(model.shapes.size)].piece.form
+fn expect_first_formation(model: Model, form: Pattern, seed: u64) {
   var recorded = Simulation(model, seed), plain = Simulation(model, seed)
   formation = run_until_formed(edit recorded, form, after: 0.1, until: 0.4)
 
@@ -30,4 +29,18 @@ test "it stops at the first new match after the time, and remembers every site" 
       }
     }
   }
+}
+
+test "it stops at the first new match after the time, and remembers every site" (seed: u64) {
+  var rng = random.new(seed)
+  rules = generated.random_rules(edit rng)
+  sample = generated.random_model(edit rng, rules)
+  expect_first_formation(sample, sample.shapes[rng.below(sample.shapes.size)].piece.form, seed)
+}
+
+test "it notices a long shape that's completed far from its root" (seed: u64) {
+  var rng = random.new(seed)
+  rules = generated.random_rules(edit rng)
+  chain = pattern_of(`A(s{u})` + " * {rng.between(3, 4)} by x to y")
+  expect_first_formation(generated.random_model(edit rng, rules), pieces.split(chain)[0].form, seed)
 }

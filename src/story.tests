@@ -2,6 +2,8 @@ import random
 import ./generated { Sides }
 import ./reference
 import ./model
+import ./pieces
+import ./samples
 import ./simulation { Simulation }
 
 // Returns the rules in the story of the model's first shape.
@@ -39,6 +41,38 @@ test "a story's steps really happened, and they alone form the assembly" (seed: 
   expect formation.history.events.filter(event => events.has(event)) == events
   expect events.last() == formation.history.events.last()
   expect forms_assembly(story, formation, rules)
+}
+
+// Leaves out one step, and the later ones that then have no match.
+fn without_step(story: [Step], skipped: Int, formation: Formation, rules: [Sides]) -> List<Step> {
+  var graph = copy formation.history.start.molecules, kept = List<Step>()
+  for at, step in story {
+    sides = rules[step.event.rule]
+    if at == skipped or not reference.is_match(sides.left, graph, step.event.molecules) { continue }
+    graph = reference.rewritten(graph, sides.right, step.event.molecules)
+    kept.push(step)
+  }
+
+  kept
+}
+
+// A story keeps the partner that a [_] really had, though a replay would accept another. So this
+// only holds for rules without one.
+test "a story can't reach its last step without each of the others" (seed: u64) {
+  var rng = random.new(seed)
+  rules = generated.random_rules(edit rng)
+    .filter(sides => sides.left.parts.all(part => part.tests.all(test => test.link != :bound)))
+  sample = generated.random_model(edit rng, rules)
+  form = pieces.split(samples.pattern_of(`A(s{p}) * 3 by x to y`))[0].form
+  var run = Simulation(sample, seed)
+  formation = history.run_until_formed(edit run, form, after: 2.0, until: 4.0) else return
+
+  story = tell(formation, sample.rules)
+  expect forms_assembly(story, formation, rules)
+  for skipped in 0..story.size - 1 {
+    shorter = without_step(story, skipped, formation, rules)
+    expect shorter.last() != story.last() or not forms_assembly(shorter, formation, rules)
+  }
 }
 
 const enzyme = """
