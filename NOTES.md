@@ -10,6 +10,9 @@
 - **How is an assembly selected, and which steps "formed" it?** Today the user names a shape, and
   gets the first assembly of that shape to form after a given time. Its story leaves out detours,
   so it's not the full history of those molecules.
+- **Should a rule match where it would both keep and break one bond?** Today
+  `A(x[_]), B(x[_]) -> A(x[.]), B(x[_])` matches an A and a B that hold each other, and frees both,
+  though its right side shows B as bound. The other choice is to leave such pairs out of its count.
 
 ## Rules that must always hold
 1. A site holds at most one bond, and every bond is recorded at both ends.
@@ -19,6 +22,8 @@
 5. A rule fires in proportion to its rate and its matches, and each match is as likely as another.
 6. A story has only steps that really happened, and those steps alone form the assembly.
 7. The same model and seed give the same run, whatever is reported about it.
+8. A rule only fires on a match of its left side, and leaves it as its right side says, apart from
+   the `[_]` in the last open question.
 
 ## Other rules that a user would notice
 - A match uses a different molecule for each one that the pattern lists. Molecules that a rule
@@ -29,6 +34,9 @@
 - A rate may be 0. When nothing can fire, the remaining rows repeat the last counts.
 - A row includes every firing up to its time. There are 100 samples unless `--samples` says
   otherwise.
+- A story's assembly may form at exactly `--after` or exactly `--until`.
+- For each state or bond that a step tests, `needs` lists the latest earlier step to change it. The
+  last step also tests the whole shape.
 - Molecules are numbered from 1, in the order of the `start` statements.
 - An assembly that's there at the start has no story, unless it comes apart and forms again.
 - Where something was done, undone and done again, a story keeps the earliest time that will do. So
