@@ -92,6 +92,16 @@ pub fn Simulation.fire_by(edit self, deadline: F64) -> Firing? {
       and @mixture.differs_only_at(old @mixture, firing.changed)
   }
 
+  // The most that can happen to any other molecule is that it loses a bond to one of those.
+  claim if succeeds and result is some(firing) {
+    every place: Place {
+      (was, now) = ((old @mixture).partner_at(place), @mixture.partner_at(place))
+      is_freed = now is none and was is some(end) and firing.molecules.has(end.molecule)
+      firing.molecules.has(place.molecule)
+        or (@mixture.state_at(place) == (old @mixture).state_at(place) and (now == was or is_freed))
+    }
+  }
+
   Upcoming { time, rule } = try @upcoming
   if time > deadline { return none }
 
