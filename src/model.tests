@@ -56,3 +56,7 @@ test "a starting bond needs a partner" {
 test "a model from a Windows editor reads the same" {
   expect parse("\u{feff}{molecules}\r\nstart 1 A()\r\n").starting_mixture() == mixture_of("A()")
 }
+
+test "a comment ends at a lone carriage return" {
+  expect parse("{molecules}\r# Docking\r{docking}\r").rules.size == 2
+}
