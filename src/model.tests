@@ -60,3 +60,28 @@ test "a model from a Windows editor reads the same" {
 test "a comment ends at a lone carriage return" {
   expect parse("{molecules}\r# Docking\r{docking}\r").rules.size == 2
 }
+
+table LineBreak | text: Str {
+  lf            | "\n"
+  cr_lf         | "\r\n"
+  cr            | "\r"
+}
+
+type LineEnd { has_comment: Bool, line_break: LineBreak }
+
+test "comments and line breaks change neither a model nor a mistake's line" (ends: [LineEnd; 5]) {
+  lines: [Str; 5] = [
+    "start 2 A()", "rule r: A(x[_])", "-> A(x[.]) @ 1", "shape s: B()", "start 1 B()",
+  ]
+  var source = ""
+  for at, end in ends {
+    source.add(lines[at])
+    if end.has_comment { source.add("# start 9 B()") }
+    source.add(end.line_break.text)
+  }
+
+  (found, plain) = (model_of(source), model_of(lines.join(" ")))
+  expect found.starts == plain.starts and found.shapes == plain.shapes
+  expect found.rules.map(rule => rule.left) == plain.rules.map(rule => rule.left)
+  expect error_in(source + " typo") == "7:2: expected molecule, start, rule or shape"
+}
