@@ -20,7 +20,9 @@ pub data Model {
 }
 
 pub fn parse(source: Str) -> Model {
-  var model = Model {}, input = notation.scanner(source.trim_prefix(byte_order_mark))
+  // The scanner only ends a line or a comment at an LF.
+  text = source.trim_prefix(byte_order_mark).replace("\r\n", "\n").replace("\r", "\n")
+  var model = Model {}, input = notation.scanner(text)
   while input.skip_to_token() is not none {
     offset = input.offset()
     match input.eat_while(name_bytes) {
