@@ -19,3 +19,32 @@ test "a step that only served a later detour is removed with it" {
   finish = step_with([(1, 0, 2)])
   expect remove([fetch_tool, damage, repair, finish]) == [finish]
 }
+
+// Site 0 is where a walker is, and site 1 is a counter that the walk never reads.
+fn hop(from: Int, to: Int) -> Step { step_with([(0, Size(from), Size(to))]) }
+
+fn excursion(home: Int, length: Int) -> List<Step> {
+  List.filled_by(length, at => hop(home + at, home + at + 1))
+    + List.filled_by(length, at => hop(home + length - at, home + length - at - 1))
+}
+
+test "a very long walk loses its excursions and dead ends in good time, whatever their size" {
+  set_time_limit(30s)
+  (spacing, length) = each((1, 0), (10, 1), (1000, 100), (100_000, 30_000))
+  direct = List.filled_by(200_000, at => hop(at, at + 1))
+  var story = List<Step>(), ticks: Size = 0
+  for at, step in direct {
+    if at % spacing == 0 {
+      story.append(excursion(at, length))
+      for _ in 0..length {
+        story.push(step_with([(1, ticks, ticks + 1)]))
+        ticks += 1
+      }
+    }
+
+    story.push(step)
+  }
+
+  is_direct = remove(story) == direct
+  expect is_direct
+}
