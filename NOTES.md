@@ -42,6 +42,7 @@
 - Where something was done, undone and done again, a story keeps the earliest time that will do. So
   a step may be credited to an earlier firing than the one whose effect lasted. A story isn't always
   the shortest possible, and it keeps the partner that a `[_]` really had.
+- A story of more than 20,000 steps may keep a detour that can't be taken out 20 steps at a time.
 - Counts are exact. A run stops with exit code 1 if counting would pass about 10^38, or if the total
   activity is too large for a float.
 - Only memory limits a model's size, at about 200 bytes a molecule. A rule with many separate pieces

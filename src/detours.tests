@@ -1,3 +1,4 @@
+import random
 import ./history { Event }
 import ./mixture { Place }
 import ./steps { Slot, Use }
@@ -47,4 +48,46 @@ test "a very long walk loses its excursions and dead ends in good time, whatever
 
   is_direct = remove(story) == direct
   expect is_direct
+}
+
+// Each step reads or changes one or two of six sites. Its time is its position.
+fn random_story(edit rng: random.Rng) -> List<Step> {
+  var states: [Size; 6] = [0; 6]
+  List.filled_by(rng.between(1, 80), at => {
+    sites = Set.of([Size(rng.below(6)), Size(rng.below(6))])
+    var step = step_with(sites.map(site => {
+      after = Size(rng.below(3))
+      (site, replace(edit states[site], after), after)
+    }))
+
+    step.event.time = F64(at)
+    step
+  })
+}
+
+// Returns the steps that can happen, when each site starts in state 0.
+fn replayed(story: [Step]) -> List<Step> {
+  var facts = Map<Slot, Fact>()
+  story.filter(step => {
+    can_happen =
+      step.uses.all((slot, use) => use.before == (facts.get(slot) else Fact.state(slot.place(), 0)))
+
+    if can_happen {
+      for slot, use in step.uses { facts[slot] = use.after }
+    }
+
+    can_happen
+  })
+}
+
+test "a story that's too long to replay still happens, and has no short detour left" (seed: u64) {
+  var rng = random.new(seed)
+  story = random_story(edit rng)
+  kept = remove(story, replay_up_to: 0)
+  expect story.filter(step => kept.has(step)) == kept and kept.last() == story.last()
+  expect replayed(kept) == kept
+  for skipped in 0..kept.size - 1 {
+    shorter = replayed(kept[..skipped] + kept[skipped + 1..])
+    expect shorter.last() != kept.last() or kept.size - shorter.size > 20
+  }
 }
