@@ -82,3 +82,13 @@ test "every pair of small pieces is counted exactly" {
 
   expect count_in(whole, mixture) == i128(reference.all_matches(whole, mixture.molecules).size)
 }
+
+test "long pieces are counted exactly, even where they overlap far from their roots" {
+  chain = "A() * {each(1..=6)} by x to y"
+  other = each("A()", "A(x[.])", "A(y[.])", "A(x[1], y[1])")
+  whole = pattern_of("{chain}, {other} * {each(1..=6)} by x to y")
+  mixture =
+    mixture_of("A() * 13 by x to y, A(x[1], y[1]) * 5 by x to y, A(x[2], y[2]) * 9 by x to y")
+
+  expect count_in(whole, mixture) == i128(reference.all_matches(whole, mixture.molecules).size)
+}
