@@ -215,3 +215,22 @@ test "numbers that are too large stop the run" {
   expect simulation_of("start 1000 A() rule r: {crowd} -> {crowd} @ 1") fails Overflow.matches
   expect simulation_of("start 9 A() {pairing} @ 1e308, 1") fails Overflow.rates
 }
+
+// Scaling by a power of two is exact.
+test "the unit of time changes nothing in a run but its times" {
+  scale = 2.0.powi(each(-200, -40, 40, 200))
+  var plain = simulation_of("start 9 A() {pairing} @ 1, 3")
+  var scaled = simulation_of("start 9 A() {pairing} @ {scale}, {3.0 * scale}")
+  while plain.fire_by(10.0) is some(firing) {
+    expect scaled.fire_by(10.0 / scale) == Firing { ..firing, time: firing.time / scale }
+  }
+
+  expect scaled.fire_by(10.0 / scale) is none
+}
+
+test "a rule's activity follows its matches, even past 64 bits" {
+  crowd = "A()" + ", A()".repeat(7)
+  run = simulation_of("start 1000 A() rule r: {crowd} -> {crowd} @ 0.5")
+  expect run.match_count(0) == 24_115_080_524_699_431_125  // The ways to choose 8 of 1,000.
+  expect run.activity(0) == 0.5 * 2.4115080524699431125e19
+}
