@@ -33,6 +33,8 @@ pub type Simulation {
   claim @tally.is_current(@mixture) and @tally.are_fresh(@counts, @mixture)
 
 pub fn Simulation.new(take model: Model, seed: u64) -> Simulation {
+  claim if succeeds { identical(result.model, old model) }
+
   mixture = model.starting_mixture()
   var tally = Tally()
   left_sides = model.rules.map(rule => tally.track(rule.left, mixture))
@@ -81,7 +83,17 @@ fn Simulation.plan_after(edit self, now: F64) {
 
 // Fires the next rule, unless that would be after the deadline or no rule can fire.
 pub fn Simulation.fire_by(edit self, deadline: F64) -> Firing? {
+  claim identical(@model, old @model)
   claim if succeeds and result is none { @mixture == old @mixture }
+
+  // No firing that's due is skipped, and none comes early.
+  claim if succeeds and old @upcoming is some(next) {
+    if next.time > deadline {
+      result is none
+    } else {
+      result is some(firing) and firing.rule == next.rule
+    }
+  }
 
   // A rule only fires on a match of its left side, leaves it as its right side says, and reports
   // every site that it changed.

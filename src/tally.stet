@@ -50,8 +50,16 @@ pub spec fn Tally.are_fresh(self, counts: [i128], mixture: Mixture) -> Bool {
   }
 }
 
-// Whether the pattern's term is just the count of its piece, if it only has one.
+spec fn Tally.has_forms(self, form_ids: [Size], found: [Piece]) -> Bool {
+  form_ids.size == found.size
+    and every at, piece in found { @census.form_at(form_ids[at]) == piece.form }
+}
+
+// Whether the census has each of the pattern's pieces under that piece's id, and the pattern's term
+// is just the count of its piece, if it only has one.
 pub spec fn Tally.tracks(self, tracked: Tracked) -> Bool {
+  if not @has_forms(tracked.form_ids, tracked.pieces) { return false }
+
   [piece] = tracked.pieces else return true
   some([form_id]) = @terms.keys().get(tracked.term_id) else return false
   @census.form_at(form_id) == piece.form
@@ -82,6 +90,9 @@ pub fn Tally.track(edit self, whole: Pattern, mixture: Mixture) -> Tracked {
   }
 
   claim if (old self).is_current(mixture) { @is_current(mixture) }
+  claim every form_id: Size {
+    if (old self).census.form_at(form_id) is some(kept) { @census.form_at(form_id) == kept }
+  }
 
   found = pieces.split(whole)
   var form_ids = List<Size>()
