@@ -97,8 +97,9 @@ pub fn Tally.track(edit self, whole: Pattern, mixture: Mixture) -> Tracked {
   found = pieces.split(whole)
   var form_ids = List<Size>()
   for at, piece in found {
-    invariant form_ids.size == at
+    // Each id so far is that of its own piece, which is what `has_forms` asks for.
     invariant every done in 0..at { @census.form_at(form_ids[done]) == found[done].form }
+    invariant form_ids.size == at
     invariant every other: Tracked {
       if (old self).tracks(other) { @tracks(other) }
     }
