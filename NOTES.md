@@ -13,6 +13,16 @@
 - **Should a rule match where it would both keep and break one bond?** Today
   `A(x[_]), B(x[_]) -> A(x[.]), B(x[_])` matches an A and a B that hold each other, and frees both,
   though its right side shows B as bound. The other choice is to leave such pairs out of its count.
+- **Should a story give the firing whose effect lasted?** Today it gives the earliest that will do,
+  so a chain that forms at time 1,000 may list a bond from time 37, though that one soon broke. The
+  other choice gives the true times, and longer stories.
+- **Are six digits enough for a story's times?** Today fast steps after a long wait all show the
+  same time, and a printed time that's given to `--after` or `--until` may be on either side of its
+  firing. The other choice is to print up to 17 digits.
+- **Do very large rules and shapes have to be fast?** Today they aren't. A rule with two chains of
+  80 takes 13 s to load, a shape of 3,000 molecules over 20 s for 3,000 firings, and a rule with 24
+  like pieces over 10 s to fire on the last 24 molecules. The first two need another way to count,
+  and mending the third would change the runs that saved seeds give.
 
 ## Rules that must always hold
 1. A site holds at most one bond, and every bond is recorded at both ends.
@@ -31,6 +41,7 @@
 - A shape counts matches, and not assemblies, so one assembly can add more than 1.
 - A site with neither a state nor a bond, as in `A(x)`, is refused, since other languages disagree
   about what it means.
+- A line, and so a comment, ends at LF, CR LF or CR.
 - A rate may be 0. When nothing can fire, the remaining rows repeat the last counts.
 - A row includes every firing up to its time. There are 100 samples unless `--samples` says
   otherwise.
@@ -45,5 +56,6 @@
 - A story of more than 20,000 steps may keep a detour that can't be taken out 20 steps at a time.
 - Counts are exact. A run stops with exit code 1 if counting would pass about 10^38, or if the total
   activity is too large for a float.
-- Only memory limits a model's size, at about 200 bytes a molecule. A rule with many separate pieces
-  that could match the same molecules takes time that grows exponentially with their number.
+- Only memory limits a model's size, at 150 to 500 bytes a molecule, with the most for a story about
+  one long chain. A rule with many separate pieces that could match the same molecules takes time
+  that grows exponentially with their number.
