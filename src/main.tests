@@ -126,7 +126,7 @@ const courier = """
 
 test "story lists the steps, what each needed and what it changed" with scenarios {
   expected = """
-    arrived formed at time 1.71024, on firing 2, from Walker#1, Track#3
+    arrived formed at time 1.7102367201094621, on firing 2, from Walker#1, Track#3
 
     step  time     rule  needs  changes
        1  1.21376  load  -      Walker#1.hand becomes loaded
@@ -143,7 +143,7 @@ test "story lists the steps, what each needed and what it changed" with scenario
 
 test "the example's story is the one in the README" with scenarios {
   expected = """
-    arrived formed at time 0.670732, on firing 543, from Foot#547, Track#553
+    arrived formed at time 0.6707322477046246, on firing 543, from Foot#547, Track#553
 
     step  time      rule  needs  changes
        1  0.126959  land  -      Foot#548.sole binds Track#550.dock
@@ -222,7 +222,7 @@ test "run's count rises at the very time that story gives for the same seed" wit
   third = lamp_firing_time(3, seed)
   with_tool(() => {
     told = run_command("story lamp lit --after {third} --until 99 --seed {seed}")
-    expect number_after("at time", told) is some(time) and (time / third - 1.0).abs() < 1e-5
+    expect number_after("at time", told) == third
     expect is_lit_at(third, seed) and not is_lit_at(just_before(third), seed)
   })
 }
@@ -234,5 +234,47 @@ test "a story without a seed says how to repeat it, and the next has another" wi
     expect run_command("story lamp lit --until 99 {option}")
       == CommandResult { stdout: first.stdout }
     expect run_command("story lamp lit --until 99").stdout != first.stdout
+  })
+}
+
+fn expect_output(source: Str, command: Str, stdout: Str) {
+  with_tool(() => {
+    write_file("m.rules", source)
+    expect run_command(command) == CommandResult { stdout }
+  })
+}
+
+const sleeper = """
+  molecule W(s\{asleep, awake, ready, gone})
+  start 1 W()
+  rule wake: W(s\{asleep}) -> W(s\{awake}) @ 1e-6
+  rule prime: W(s\{awake}) -> W(s\{ready}) @ 100
+  rule leave: W(s\{ready}) -> W(s\{gone}) @ 100
+  shape gone: W(s\{gone})
+  """
+
+test "fast steps after a long wait show different times" with scenarios {
+  expected = """
+    gone formed at time 1213759.9924917088, on firing 3, from W#1
+
+    step  time          rule   needs  changes
+       1  1213759.9868  wake   -      W#1.s becomes awake
+       2  1213759.9918  prime  1      W#1.s becomes ready
+       3  1213759.9925  leave  2      W#1.s becomes gone
+
+    """
+
+  expect_output(sleeper, "story m.rules gone --after 1000001 --until 1e8 --seed 1", expected)
+}
+
+// After the longest wait, a sleeper's three steps all have the same time.
+test "the heading's time selects the same assembly again" with scenarios {
+  rate = each("1e9", "1", "1e-6", "1e-30")
+  story_of = "story sleepers gone --seed {each(1..4)}"
+  with_tool(() => {
+    write_file("sleepers", sleeper.replace("1e-6", rate).replace("start 1", "start 5"))
+    first = run_command("{story_of} --until 1e40")
+    time = first.stdout.words().get(4)?.trim_suffix(",") else panic("it has a heading")
+    expect run_command("{story_of} --after {time} --until {time}") == first
   })
 }

@@ -7,6 +7,9 @@ import ./mixture { Mixture, Place }
 import ./model { Model }
 import ./steps { Slot, Step }
 
+const min_digits = 6
+const exact_digits = 17  // Any float reads back exactly from this many significant digits.
+
 // Molecules are numbered from 1, in the order that the model starts them.
 type Names { kinds: [Kind], mixture: read Mixture }
 
@@ -45,11 +48,31 @@ fn Names.changes(self, step: Step) -> Text {
   (releases + bindings + states).join(", ")
 }
 
-fn time_text(time: F64) -> Text { printf.format_double(time, 'g', 6) }
+fn time_text(time: F64, digits: Int) -> Text { printf.format_double(time, 'g', digits) }
+
+fn fewest_digits(are_enough: fn(Int) -> Bool) -> Int {
+  for digits in min_digits..exact_digits {
+    if are_enough(digits) { return digits }
+  }
+
+  exact_digits
+}
+
+fn exact_time_text(time: F64) -> Text {
+  time_text(time, fewest_digits(digits => time_text(time, digits).to_float() == time))
+}
+
+// The times are in order, so if any two look alike, two neighbors do.
+fn digits_to_tell_apart(times: [F64]) -> Int {
+  fewest_digits(digits => every at in 1..times.size {
+    times[at - 1] == times[at] or time_text(times[at - 1], digits) != time_text(times[at], digits)
+  })
+}
 
 fn step_table(story: [Step], model: Model, names: Names) -> Text {
   var rows: List<List<Text>> = [["step", "time", "rule", "needs", "changes"]]
   var last_changed_by = Map<Slot, Int>()
+  digits = digits_to_tell_apart(story.map(step => step.event.time))
   for at, step in story {
     var needs = Set<Int>()
     for slot, use in step.uses {
@@ -59,7 +82,7 @@ fn step_table(story: [Step], model: Model, names: Names) -> Text {
 
     rows.push([
       "{at + 1}",
-      time_text(step.event.time),
+      time_text(step.event.time, digits),
       model.rules[step.event.rule].name,
       if needs.is_empty() { "-" } else { needs.keys().sorted().map(need => "{need}").join(",") },
       names.changes(step),
@@ -72,7 +95,7 @@ fn step_table(story: [Step], model: Model, names: Names) -> Text {
 pub fn describe(shape_name: Str, formation: Formation, story: [Step], model: Model) -> Text {
   names = Names { kinds: model.kinds, mixture: formation.history.start }
   events = formation.history.events
-  time = time_text(events[events.size - 1].time)
+  time = exact_time_text(events[events.size - 1].time)
   members = formation.molecules.sorted().map(molecule => names.molecule(molecule)).join(", ")
   "{shape_name} formed at time {time}, on firing {events.size}, from {members}\n\n"
     + step_table(story, model, names)

@@ -134,3 +134,24 @@ test "each row says what a replay of the story needs and changes" (seed: u64) {
     expect from_both_ends(row.changes) == differences(graphs[at], graphs[at + 1])
   }
 }
+
+expect exact_time_text(0.0) == "0"
+expect exact_time_text(0.1) == "0.1"
+expect exact_time_text(0.1 + 0.2) == "0.30000000000000004"
+expect exact_time_text(100_000.0) == "100000"
+expect exact_time_text(1_000_000.0) == "1e+06"
+expect exact_time_text(1_000_001.0) == "1000001"
+
+test "any time reads back exactly from a heading" (bits: u64) {
+  time = F64.from_bits(bits % F64.infinity().bits())
+  expect exact_time_text(time).to_float() == time
+}
+
+expect digits_to_tell_apart([1.23456789]) == 6
+expect digits_to_tell_apart([1.23456789, 1.23456789, 2.0]) == 6
+expect digits_to_tell_apart([0.5, 1.0, 1.0000001, 2.0]) == 8
+expect digits_to_tell_apart([1.0, 1.0 + F64.epsilon()]) == 17
+
+// The first two differ at six digits and at eight, but not at the seven that the others need.
+expect digits_to_tell_apart([1.0000049, 1.0000051]) == 6
+expect digits_to_tell_apart([1.0000049, 1.0000051, 2.0, 2.000001]) == 8
