@@ -278,3 +278,93 @@ test "the heading's time selects the same assembly again" with scenarios {
     expect run_command("{story_of} --after {time} --until {time}") == first
   })
 }
+
+const gate = """
+  molecule W(s\{idle, armed}, d\{no, yes})
+  molecule G(g\{open, shut})
+  start 1 W() start 1 G()
+  rule early: W(s\{idle}), G(g\{open}) -> W(s\{armed}), G(g\{open}) @ 10
+  rule late: W(s\{idle}), G(g\{shut}) -> W(s\{armed}), G(g\{shut}) @ 1
+  rule shut: G(g\{open}) -> G(g\{shut}) @ 1
+  rule relax: W(s\{armed}) -> W(s\{idle}) @ 10
+  rule go: W(s\{armed}, d\{no}) -> W(s\{armed}, d\{yes}) @ 0.01
+  shape gone: W(d\{yes})
+  """
+
+test "a story credits the rule whose change lasted" with scenarios {
+  expected = """
+    gone formed at time 10.582154501676445, on firing 23, from W#1
+
+    step  time      rule  needs  changes
+       1  0.636273  shut  -      G#2.g becomes shut
+       2  10.1849   late  1      W#1.s becomes armed
+       3  10.5822   go    2      W#1.d becomes yes
+
+    """
+
+  expect_output(gate, "story m.rules gone --until 1e6 --seed 1", expected)
+}
+
+test "a story credits the early rule if it was the one that lasted" with scenarios {
+  expected = """
+    gone formed at time 0.6977887619098347, on firing 7, from W#1
+
+    step  time      rule   needs  changes
+       1  0.558164  early  -      W#1.s becomes armed
+       2  0.697789  go     1      W#1.d becomes yes
+
+    """
+
+  expect_output(gate.replace("@ 0.01", "@ 3"), "story m.rules gone --until 100 --seed 16", expected)
+}
+
+const hopper = """
+  molecule Walker(foot)
+  molecule Track(prev, next, dock)
+  start 1 Walker(foot[1]), Track(dock[1], next[2]), Track(prev[2]) * 3 by next to prev
+  rule hop: Walker(foot[1]), Track(dock[1], next[2]), Track(prev[2], dock[.])
+        <-> Walker(foot[1]), Track(dock[.], next[2]), Track(prev[2], dock[1]) @ 1, 1
+  shape arrived: Walker(foot[1]), Track(dock[1], next[.])
+  """
+
+test "a walker's story has the hops that it never took back" with scenarios {
+  expected = """
+    arrived formed at time 4.36834827459523, on firing 9, from Walker#1, Track#5
+
+    step  time     rule  needs  changes
+       1  3.25933  hop   -      Walker#1.foot releases Track#2.dock, Walker#1.foot binds Track#3.dock
+       2  4.12983  hop   1      Walker#1.foot releases Track#3.dock, Walker#1.foot binds Track#4.dock
+       3  4.36835  hop   2      Walker#1.foot releases Track#4.dock, Walker#1.foot binds Track#5.dock
+
+    """
+
+  expect_output(hopper, "story m.rules arrived --until 100 --seed 19", expected)
+  expect_output(
+    hopper,
+    "story m.rules arrived --after 4.36834827459523 --until 4.36834827459523 --seed 19",
+    expected,
+  )
+}
+
+const two_uses = """
+  molecule W(s\{idle, armed}, n\{zero, one, two})
+  start 1 W()
+  rule arm: W(s\{idle}) <-> W(s\{armed}) @ 1, 1
+  rule first: W(s\{armed}, n\{zero}) -> W(s\{armed}, n\{one}) @ 1
+  rule second: W(s\{armed}, n\{one}) -> W(s\{armed}, n\{two}) @ 1
+  shape done: W(n\{two})
+  """
+
+test "once a change has lasted, undoing and redoing it is a detour" with scenarios {
+  expected = """
+    done formed at time 5.90848223011396, on firing 7, from W#1
+
+    step  time     rule    needs  changes
+       1  5.08981  arm     -      W#1.s becomes armed
+       2  5.36774  first   1      W#1.n becomes one
+       3  5.90848  second  1,2    W#1.n becomes two
+
+    """
+
+  expect_output(two_uses, "story m.rules done --until 100 --seed 22", expected)
+}

@@ -8,19 +8,26 @@ import ./history { Formation, History }
 import ./rule { Rule }
 import ./steps { Fact, Slot, Step }
 
-// A kept event lacks a fact in this slot, which `maker` would provide.
-type Gap { event: Size, slot: Slot, maker: Size }
+// A kept event lacks a fact in this slot. `first_maker` is the earliest event that would provide
+// it, and `maker` is one whose change lasted until it was needed.
+type Gap { event: Size, slot: Slot, first_maker: Size, maker: Size }
+
+// The events that left each fact in one slot, in order.
+type Makers { by_fact: Map<Fact, List<Size>> = Map() }
 
 type Selection {
   kept: Map<Size, Step> = Map(),
   users: Map<Slot, List<Size>> = Map(),  // The kept events that use each slot, in order.
   gaps: Heap<Gap> = Heap(),
-  // For the slots that have been searched, the events that left each fact there, in order.
-  makers: Map<Slot, Map<Fact, List<Size>>> = Map(),
+  makers: Map<Slot, Makers> = Map(),  // For the slots that have been searched.
 }
 
-// The latest maker is kept first, since keeping it often shows that an earlier one wouldn't help.
-fn has_later_maker(one: Gap, other: Gap) -> Bool { one.maker > other.maker }
+// The fact that took longest to appear is provided first, since that often fills the other gaps.
+// Where one event first made several facts, the earlier of their makers is likelier to make them
+// all.
+fn is_filled_before(one: Gap, other: Gap) -> Bool {
+  (-one.first_maker, one.maker) < (-other.first_maker, other.maker)
+}
 
 fn Selection.keep(edit self, event: Size, take step: Step, history: History) {
   for slot, _ in step.uses {
@@ -30,34 +37,52 @@ fn Selection.keep(edit self, event: Size, take step: Step, history: History) {
 
     // This event may lack a fact, and may have spoiled the one that the next user needs.
     for user in copy users[at..].first_items(2) {
-      maker = @missing_maker(slot, user, history) else continue
-      @gaps.push(Gap { event: user, slot, maker }, has_later_maker)
+      if @gap_at(slot, user, history) is some(gap) { @gaps.push(gap, is_filled_before) }
     }
   }
 
   @kept[event] = step
 }
 
-fn makers_of(slot: Slot, history: History) -> Map<Fact, List<Size>> {
-  var makers = Map<Fact, List<Size>>()
+fn makers_of(slot: Slot, history: History) -> Makers {
+  var makers = Makers {}
   for revision in history.revisions_of(slot.place()) {
-    makers.get_or_insert(slot.fact_of(revision.site), []).push(revision.event)
+    makers.by_fact.get_or_insert(slot.fact_of(revision.site), []).push(revision.event)
   }
 
   makers
 }
 
-// Returns the event to add, if this one wouldn't find what it needs in the slot. Taking the
-// earliest that will do skips the times that the fact was undone and made again.
-fn Selection.missing_maker(edit self, slot: Slot, event: Size, history: History) -> Size? {
+fn Makers.first_from(self, fact: Fact, since: Size) -> Size? {
+  events = try @by_fact.get(fact)
+  events.get(events.partition_point(event => event < since))
+}
+
+fn Makers.last_before(self, fact: Fact, end: Size) -> Size? {
+  events = try @by_fact.get(fact)
+  events.get(events.partition_point(event => event < end) - 1)
+}
+
+// Returns none if the event would find what it needs in the slot.
+fn Selection.gap_at(edit self, slot: Slot, event: Size, history: History) -> Gap? {
   users = @users[slot]
   at = users.partition_point(user => user < event)
   since = if at == 0 { 0 } else { users[at - 1] + 1 }
   needed = slot.fact_before(event, history)
   if slot.fact_before(since, history) == needed { return none }
 
-  makers = @makers.get_or_insert_by(slot, () => makers_of(slot, history))[needed]
-  makers[makers.partition_point(maker => maker < since)]
+  makers = @makers.get_or_insert_by(slot, () => makers_of(slot, history))
+  first_maker = makers.first_from(needed, since) else panic("something made the fact")
+
+  // Start over each time that the slot went back. The very latest maker would last too, but may be
+  // the end of an excursion, which the story would then have to tell.
+  var maker = first_maker
+  while makers.last_before(slot.fact_before(maker, history), event) is some(undoer)
+      and undoer > maker {
+    maker = makers.first_from(needed, undoer) else panic("something made the fact again")
+  }
+
+  Gap { event, slot, first_maker, maker }
 }
 
 // Returns the steps in the order that they happened.
@@ -65,8 +90,8 @@ pub fn tell(formation: Formation, rules: [Rule]) -> List<Step> {
   last = formation.history.events.size - 1
   var selection = Selection {}
   selection.keep(last, steps.step_of(formation, rules, last), formation.history)
-  while selection.gaps.pop(has_later_maker) is some(gap) {
-    is_still_open = selection.missing_maker(gap.slot, gap.event, formation.history) == gap.maker
+  while selection.gaps.pop(is_filled_before) is some(gap) {
+    is_still_open = selection.gap_at(gap.slot, gap.event, formation.history) == gap
     if is_still_open {
       selection.keep(gap.maker, steps.step_of(formation, rules, gap.maker), formation.history)
     }
