@@ -1,7 +1,11 @@
 # Notes
 
 ## Open questions
-None.
+- **Should a two-footed walker that steps back get its shortest story, even though a landing in it
+  didn't last?** Its story should be no longer than a direct walk, but rule 9 can forbid that. A foot
+  lands, the walker goes on until that foot lifts, and then it comes back and repeats the step after
+  that landing. On a track of 12 steps with equal rates, no story of the direct 23 steps keeps
+  rule 9 for 82 of seeds 0 to 99. Today rule 9 wins, and such a story keeps some steps back.
 
 ## Rules that must always hold
 1. A site holds at most one bond, and every bond is recorded at both ends.
@@ -46,7 +50,8 @@ None.
 - A story leaves out detours, except where that would break rule 9. Once a change has lasted until
   one step that needs it, undoing and redoing it is still a detour.
 - A story isn't always the shortest possible, and where several keep these rules, any will do. But a
-  walker's slips and steps back don't lengthen it. It keeps the partner that a `[_]` really had.
+  walker's slips and steps back don't lengthen it, if its direct steps all lasted.
+- A story keeps the partner that a `[_]` really had.
 - A story of more than 20,000 steps may keep a detour that can't be taken out 20 steps at a time.
 - Counts are exact. A run stops with exit code 1 if counting would pass about 10^38, or if the total
   activity is too large for a float.

@@ -1,5 +1,6 @@
 // Removes the steps that a story can do without, such as a step back and the step that repairs it.
-import ./steps { Fact, Step }
+// A detour stays if, without it, another step would have no change that lasted until it's needed.
+import ./steps { Fact, Slot, Step }
 
 // Replaying a story once for each step takes about 2 s at this length, and grows with its square.
 const longest_to_replay = 20_000
@@ -9,6 +10,97 @@ const longest_local_detour = 20
 
 // A step's use of a slot, with it and its facts numbered, since a story is replayed many times.
 type Move { slot: Size, before: Size, after: Size }
+
+// The kept steps that use a move's slot just before it and just after it.
+type Neighbors { earlier: Int? = none, later: Int? = none }
+
+// A story that's being shortened. A step is its position in the story that was given.
+type Draft {
+  slots: List<Slot>,
+  moves: List<List<Move>>,
+  neighbors: List<List<Neighbors>>,  // One for each move.
+}
+
+fn Draft.new(take slots: List<Slot>, take moves: List<List<Move>>) -> Draft {
+  var last_users = List<Int?>.filled(slots.size, none)
+  var draft = Draft { slots, moves, neighbors: [] }
+  for step in 0..draft.moves.size {
+    draft.neighbors.push(draft.moves[step].map(move => Neighbors {
+      earlier: replace(edit last_users[move.slot], step),
+    }))
+
+    draft.set_kept(step, true)
+  }
+
+  draft
+}
+
+fn Draft.move_on(self, slot: Size, step: Int) -> Size {
+  @moves[step].find_where(move => move.slot == slot) else panic("neighbors use the same slot")
+}
+
+// A step that's taken out remembers its neighbors, so steps can be put back in the opposite order.
+fn Draft.set_kept(edit self, step: Int, is_kept: Bool) {
+  for at, move in @moves[step] {
+    around = @neighbors[step][at]
+    if around.earlier is some(earlier) {
+      @neighbors[earlier][@move_on(move.slot, earlier)].later = if is_kept {
+        step
+      } else {
+        around.later
+      }
+    }
+
+    if around.later is some(later) {
+      @neighbors[later][@move_on(move.slot, later)].earlier = if is_kept {
+        step
+      } else {
+        around.earlier
+      }
+    }
+  }
+}
+
+// Returns each slot that this step changes for a later one, with the first step to need it.
+fn Draft.needed_changes(self, step: Int) -> List<(Slot, Int)> {
+  var found = List<(Slot, Int)>()
+  for at, move in @moves[step] {
+    if move.before != move.after and @neighbors[step][at].later is some(user) {
+      found.push((@slots[move.slot], user))
+    }
+  }
+
+  found
+}
+
+// Takes out a detour and the steps that only served it, and returns them all. It changes nothing if
+// that would leave a step with no change that lasted.
+fn Draft.try_removing(
+  edit self,
+  detour: [Int],
+  has_lasted: fn(Slot, Int, Int) -> Bool,
+) -> Set<Int>? {
+  var removed = Set.of(detour), affected = Set<Int>(), at = 0
+  while at < removed.size {
+    step = removed.key_at(at)
+    @set_kept(step, false)
+    for around in @neighbors[step] {
+      earlier = around.earlier else continue
+      if @needed_changes(earlier).is_empty() { removed.add(earlier) } else { affected.add(earlier) }
+    }
+
+    at += 1
+  }
+
+  all_lasted = affected.difference(removed).all(step => {
+    @needed_changes(step).any(((slot, user)) => has_lasted(slot, step, user))
+  })
+
+  if all_lasted { return removed }
+
+  for step in reverse removed.keys() { @set_kept(step, true) }
+  none
+}
 
 fn number_of(fact: Fact, edit facts: Set<Fact>) -> Size {
   facts.add(fact)
@@ -27,18 +119,38 @@ fn try_step(moves: [Move], edit holds: [Bool]) -> Bool {
   true
 }
 
+fn undo_step(moves: [Move], edit holds: [Bool]) {
+  for move in moves {
+    holds[move.after] = false
+    holds[move.before] = true
+  }
+}
+
 // Tries the story without each step in turn, and without the later ones that then can't happen. If
 // the last step still can, they weren't needed.
-fn shortened(take kept: List<Int>, moves: [List<Move>], take holds: List<Bool>) -> List<Int> {
+fn Draft.shorten(
+  edit self,
+  take kept: List<Int>,
+  take holds: List<Bool>,
+  has_lasted: fn(Slot, Int, Int) -> Bool,
+) -> List<Int> {
   var at = 0
   while at < kept.size - 1 {
-    var trial = copy holds
-    still_possible = kept[at + 1..].filter(step => try_step(moves[step], edit trial))
-    if still_possible.last() == kept.last() {
-      kept.truncate(at)
-      kept.append(still_possible)
+    var trial = copy holds, detour: List<Int> = [kept[at]]
+    for step in kept[at + 1..] {
+      if not try_step(@moves[step], edit trial) { detour.push(step) }
+    }
+
+    if detour.last() != kept.last() and @try_removing(detour, has_lasted) is some(removed) {
+      // The steps that only served the detour may have been replayed already.
+      for step in reverse kept[..at].filter(earlier => removed.has(earlier)) {
+        undo_step(@moves[step], edit holds)
+        at -= 1
+      }
+
+      kept.retain(step => not removed.has(step))
     } else {
-      if not try_step(moves[kept[at]], edit holds) { panic("each step of a story can happen") }
+      if not try_step(@moves[kept[at]], edit holds) { panic("each step of a story can happen") }
       at += 1
     }
   }
@@ -47,8 +159,8 @@ fn shortened(take kept: List<Int>, moves: [List<Move>], take holds: List<Bool>) 
 }
 
 // Returns this step and the later ones that can't happen without it, unless there are too many or
-// the last is among them. `users` has the steps that use each slot, latest first.
-fn local_detour(first: Int, last: Int, moves: [List<Move>], users: [List<Int>]) -> List<Int>? {
+// the last is among them.
+fn Draft.local_detour(self, first: Int, last: Int) -> List<Int>? {
   var detour: List<Int> = [first], at = 0
 
   // What a slot is left with, if that's not what its next user needs.
@@ -56,12 +168,11 @@ fn local_detour(first: Int, last: Int, moves: [List<Move>], users: [List<Int>]) 
   while detour.get(at) is some(step) {
     if step == last or detour.size > longest_local_detour { return none }
 
-    for move in moves[step] {
+    for position, move in @moves[step] {
       fact = stale.swap_remove(move.slot) else move.before
       if fact == move.after { continue }
       stale[move.slot] = fact
-      later_count = users[move.slot].partition_point(user => user > step)
-      if later_count > 0 { detour.push_unique(users[move.slot][later_count - 1]) }
+      if @neighbors[step][position].later is some(user) { detour.push_unique(user) }
     }
 
     at += 1
@@ -72,24 +183,29 @@ fn local_detour(first: Int, last: Int, moves: [List<Move>], users: [List<Int>]) 
 }
 
 // Goes from the end, so that a long detour comes apart from the inside, a few steps at a time.
-fn shortened_locally(kept: [Int], moves: [List<Move>], slot_count: Size) -> List<Int> {
-  var users = List.filled(slot_count, List<Int>()), removed = Set<Int>()
+fn Draft.shorten_locally(
+  edit self,
+  kept: [Int],
+  has_lasted: fn(Slot, Int, Int) -> Bool,
+) -> List<Int> {
+  var removed = Set<Int>()
   for first in reverse kept {
-    for move in moves[first] { users[move.slot].push(first) }
-    detour = local_detour(first, last: kept[kept.size - 1], moves, users) else continue
-    for step in detour {
-      removed.add(step)
-      for move in moves[step] {
-        _ = users[move.slot].remove(users[move.slot].partition_point(user => user > step))
-      }
-    }
+    if removed.has(first) { continue }
+    detour = @local_detour(first, last: kept[kept.size - 1]) else continue
+    if @try_removing(detour, has_lasted) is some(more) { removed.add_all(more) }
   }
 
   kept.filter(step => not removed.has(step))
 }
 
-pub fn remove(story: [Step], replay_up_to: Size = longest_to_replay) -> List<Step> {
-  var facts = Set<Fact>(), first_facts = Map<steps.Slot, Size>()
+// `has_lasted(slot, maker, user)` says whether one step's change to a slot lasted until another
+// step, where both are positions in `story`.
+pub fn remove(
+  story: [Step],
+  has_lasted: fn(Slot, Int, Int) -> Bool,
+  replay_up_to: Size = longest_to_replay,
+) -> List<Step> {
+  var facts = Set<Fact>(), first_facts = Map<Slot, Size>()
   moves = story.map(step => step.uses.map((slot, use) => {
     before = number_of(use.before, edit facts)
     if not first_facts.has(slot) { first_facts[slot] = before }
@@ -100,13 +216,14 @@ pub fn remove(story: [Step], replay_up_to: Size = longest_to_replay) -> List<Ste
   var holds_at_start = List.filled(facts.size, false)
   for _, fact in first_facts { holds_at_start[fact] = true }
 
-  // Removing one step can leave an earlier one with no purpose.
+  // Removing one detour can show up another.
+  var draft = Draft(first_facts.keys(), moves)
   var kept = List.filled_by(story.size, step => step)
   loop {
     fewer = if kept.size <= replay_up_to {
-      shortened(copy kept, moves, copy holds_at_start)
+      draft.shorten(copy kept, copy holds_at_start, has_lasted)
     } else {
-      shortened_locally(kept, moves, slot_count: first_facts.size)
+      draft.shorten_locally(kept, has_lasted)
     }
 
     if fewer.size == kept.size { return kept.map(step => story[step]) }

@@ -13,12 +13,14 @@ fn step_with(changes: [(Size, Size, Size)]) -> Step {
   Step { event: Event { time: 0.0, rule: 0, molecules: [0] }, uses }
 }
 
+fn always_lasts(_slot: Slot, _maker: Int, _user: Int) -> Bool { true }
+
 test "a step that only served a later detour is removed with it" {
   fetch_tool = step_with([(0, 0, 1)])
   damage = step_with([(1, 0, 1)])
   repair = step_with([(0, 1, 1), (1, 1, 0)])
   finish = step_with([(1, 0, 2)])
-  expect remove([fetch_tool, damage, repair, finish]) == [finish]
+  expect remove([fetch_tool, damage, repair, finish], always_lasts) == [finish]
 }
 
 // Site 0 is where a walker is, and site 1 is a counter that the walk never reads.
@@ -46,7 +48,7 @@ test "a very long walk loses its excursions and dead ends in good time, whatever
     story.push(step)
   }
 
-  is_direct = remove(story) == direct
+  is_direct = remove(story, always_lasts) == direct
   expect is_direct
 }
 
@@ -83,11 +85,50 @@ fn replayed(story: [Step]) -> List<Step> {
 test "a story that's too long to replay still happens, and has no short detour left" (seed: u64) {
   var rng = random.new(seed)
   story = random_story(edit rng)
-  kept = remove(story, replay_up_to: 0)
+  kept = remove(story, always_lasts, replay_up_to: 0)
   expect story.filter(step => kept.has(step)) == kept and kept.last() == story.last()
   expect replayed(kept) == kept
   for skipped in 0..kept.size - 1 {
     shorter = replayed(kept[..skipped] + kept[skipped + 1..])
     expect shorter.last() != kept.last() or kept.size - shorter.size > 20
   }
+}
+
+test "a detour stays if it's all that an earlier change lasted for" {
+  story = [hop(0, 1), hop(1, 2), hop(2, 1), hop(1, 3)]
+  replay_up_to: Size = each(0, 10)
+  expect remove(story, (_, maker, user) => user == maker + 1, replay_up_to) == story
+  expect remove(story, always_lasts, replay_up_to) == [hop(0, 1), hop(1, 3)]
+}
+
+fn lasted_in(run: [Step], slot: Slot, maker: Step, user: Step) -> Bool {
+  not run.any(step => {
+    maker.event.time < step.event.time < user.event.time
+      and step.uses.get(slot)?.after == maker.uses[slot].before
+  })
+}
+
+fn has_lasting_change(step: Step, later: [Step], run: [Step]) -> Bool {
+  step.uses.any((slot, use) => {
+    user = later.first_where(other => other.uses.has(slot)) else return false
+    use.before != use.after and lasted_in(run, slot, step, user)
+  })
+}
+
+test "each step keeps a change that lasted, however long the story is" (seed: u64) {
+  var rng = random.new(seed), story = List<Step>()
+  run = random_story(edit rng)
+  for step in reverse run {
+    is_needed = story.is_empty() or has_lasting_change(step, story, run)
+    if is_needed { story.insert(0, step) }
+  }
+
+  kept = remove(
+    story,
+    (slot, maker, user) => lasted_in(run, slot, story[maker], story[user]),
+    replay_up_to: each(0, 100),
+  )
+
+  expect replayed(kept) == kept and kept.last() == run.last()
+  for at in 0..kept.size - 1 { expect has_lasting_change(kept[at], kept[at + 1..], run) }
 }

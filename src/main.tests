@@ -368,3 +368,28 @@ test "once a change has lasted, undoing and redoing it is a detour" with scenari
 
   expect_output(two_uses, "story m.rules done --until 100 --seed 22", expected)
 }
+
+const porter = """
+  molecule W(body\{raw, folded}, hand\{empty, loaded}, job\{open, done})
+  start 1 W()
+  rule fold: W(body\{raw}, hand\{empty}) -> W(body\{folded}, hand\{loaded}) @ 1
+  rule drop: W(hand\{loaded}) -> W(hand\{empty}) @ 1
+  rule reload: W(body\{folded}, hand\{empty}) -> W(body\{folded}, hand\{loaded}) @ 1
+  rule deliver: W(hand\{loaded}, job\{open}) -> W(hand\{empty}, job\{done}) @ 1
+  shape delivered: W(job\{done})
+  """
+
+test "a detour stays if the change that it repairs didn't last" with scenarios {
+  expected = """
+    delivered formed at time 1.8994432076918526, on firing 4, from W#1
+
+    step  time     rule     needs  changes
+       1  1.17324  fold     -      W#1.body becomes folded, W#1.hand becomes loaded
+       2  1.55499  drop     1      W#1.hand becomes empty
+       3  1.79092  reload   1,2    W#1.hand becomes loaded
+       4  1.89944  deliver  3      W#1.hand becomes empty, W#1.job becomes done
+
+    """
+
+  expect_output(porter, "story m.rules delivered --until 100 --seed 3", expected)
+}

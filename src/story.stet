@@ -13,7 +13,7 @@ import ./steps { Fact, Slot, Step }
 type Gap { event: Size, slot: Slot, first_maker: Size, maker: Size }
 
 // The events that left each fact in one slot, in order.
-type Makers { by_fact: Map<Fact, List<Size>> = Map() }
+type Makers { slot: Slot, by_fact: Map<Fact, List<Size>> = Map() }
 
 type Selection {
   kept: Map<Size, Step> = Map(),
@@ -45,7 +45,7 @@ fn Selection.keep(edit self, event: Size, take step: Step, history: History) {
 }
 
 fn makers_of(slot: Slot, history: History) -> Makers {
-  var makers = Makers {}
+  var makers = Makers { slot }
   for revision in history.revisions_of(slot.place()) {
     makers.by_fact.get_or_insert(slot.fact_of(revision.site), []).push(revision.event)
   }
@@ -58,9 +58,16 @@ fn Makers.first_from(self, fact: Fact, since: Size) -> Size? {
   events.get(events.partition_point(event => event < since))
 }
 
-fn Makers.last_before(self, fact: Fact, end: Size) -> Size? {
-  events = try @by_fact.get(fact)
-  events.get(events.partition_point(event => event < end) - 1)
+// Returns the last event between these two that left the slot as it was just before the first.
+fn Makers.last_undoer(self, maker: Size, user: Size, history: History) -> Size? {
+  events = try @by_fact.get(@slot.fact_before(maker, history))
+  last = try events.get(events.partition_point(event => event < user) - 1)
+  if last > maker { last } else { none }
+}
+
+fn Selection.has_lasted(edit self, slot: Slot, maker: Size, user: Size, history: History) -> Bool {
+  makers = @makers.get_or_insert_by(slot, () => makers_of(slot, history))
+  makers.last_undoer(maker, user, history) is none
 }
 
 // Returns none if the event would find what it needs in the slot.
@@ -77,8 +84,7 @@ fn Selection.gap_at(edit self, slot: Slot, event: Size, history: History) -> Gap
   // Start over each time that the slot went back. The very latest maker would last too, but may be
   // the end of an excursion, which the story would then have to tell.
   var maker = first_maker
-  while makers.last_before(slot.fact_before(maker, history), event) is some(undoer)
-      and undoer > maker {
+  while makers.last_undoer(maker, event, history) is some(undoer) {
     maker = makers.first_from(needed, undoer) else panic("something made the fact again")
   }
 
@@ -97,5 +103,9 @@ pub fn tell(formation: Formation, rules: [Rule]) -> List<Step> {
     }
   }
 
-  detours.remove(selection.kept.keys().sorted().map(event => selection.kept[event]))
+  events = selection.kept.keys().sorted()
+  story = events.map(event => selection.kept[event])
+  detours.remove(story, (slot, maker, user) => {
+    selection.has_lasted(slot, events[maker], events[user], formation.history)
+  })
 }

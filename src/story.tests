@@ -6,13 +6,47 @@ import ./pieces
 import ./samples
 import ./simulation { Simulation }
 
+fn first_shape_formed(parsed: model.Model, seed: u64, after: F64 = 0.0) -> Formation {
+  var run = Simulation(parsed, seed)
+  history.run_until_formed(edit run, parsed.shapes[0].piece.form, after, until: 1e6)
+    else panic("the shape forms")
+}
+
 // Returns the rules in the story of the model's first shape.
 fn story_of(source: Str, seed: u64, after: F64 = 0.0) -> List<Text> {
   parsed = model.parse(source)
-  var run = Simulation(parsed, seed)
-  formation = history.run_until_formed(edit run, parsed.shapes[0].piece.form, after, until: 1e6)
-    else panic("the shape forms")
-  tell(formation, parsed.rules).map(step => parsed.rules[step.event.rule].name)
+  formation = first_shape_formed(parsed, seed, after)
+  story = tell(formation, parsed.rules)
+  expect all_lasted(story, formation.history)
+  story.map(step => parsed.rules[step.event.rule].name)
+}
+
+// Returns each slot that the first of these steps changes, with each step that needs that change.
+fn needs_of_first(story: [Step]) -> List<(Slot, history.Event)> {
+  var found = List<(Slot, history.Event)>()
+  for slot, change in story[0].uses {
+    if change.before == change.after { continue }
+    for later in story[1..] {
+      use = later.uses.get(slot) else continue
+      found.push((slot, later.event))
+      if use.before != use.after { break }
+    }
+  }
+
+  found
+}
+
+// Whether every step but the last made a change that lasted. It looks at each firing in between.
+fn all_lasted(story: [Step], run: History) -> Bool {
+  every at in 0..story.size - 1 {
+    needs_of_first(story[at..]).any(((slot, user)) => {
+      made = run.events.find(story[at].event) else panic("the step happened")
+      needed = run.events.find(user) else panic("the step happened")
+      every event in made + 1..=needed {
+        slot.fact_before(event, run) != slot.fact_before(made, run)
+      }
+    })
+  }
 }
 
 // Whether each step can fire in turn from the start, and the last one completes the assembly.
@@ -28,7 +62,7 @@ fn forms_assembly(story: [Step], formation: Formation, rules: [Sides]) -> Bool {
   not was_formed and reference.is_match(formation.form, graph, formation.molecules)
 }
 
-test "a story's steps really happened, and they alone form the assembly" (seed: u64) {
+test "a story's steps really happened and lasted, and they alone form the assembly" (seed: u64) {
   var rng = random.new(seed)
   rules = generated.random_rules(edit rng)
   sample = generated.random_model(edit rng, rules)
@@ -41,6 +75,7 @@ test "a story's steps really happened, and they alone form the assembly" (seed: 
   expect formation.history.events.filter(event => events.has(event)) == events
   expect events.last() == formation.history.events.last()
   expect forms_assembly(story, formation, rules)
+  expect all_lasted(story, formation.history)
 }
 
 // Leaves out one step, and the later ones that then have no match.
@@ -56,9 +91,17 @@ fn without_step(story: [Step], skipped: Int, formation: Formation, rules: [Sides
   kept
 }
 
+fn without_unneeded_steps(take story: List<Step>) -> List<Step> {
+  for at in reverse 0..story.size - 1 {
+    if needs_of_first(story[at..]).is_empty() { _ = story.remove(at) }
+  }
+
+  story
+}
+
 // A story keeps the partner that a [_] really had, though a replay would accept another. So this
 // only holds for rules without one.
-test "a story can't reach its last step without each of the others" (seed: u64) {
+test "without any one step, a story can't reach its end by steps that lasted" (seed: u64) {
   var rng = random.new(seed)
   rules = generated.random_rules(edit rng)
     .filter(sides => sides.left.parts.all(part => part.tests.all(test => test.link != :bound)))
@@ -69,9 +112,12 @@ test "a story can't reach its last step without each of the others" (seed: u64) 
 
   story = tell(formation, sample.rules)
   expect forms_assembly(story, formation, rules)
+  expect all_lasted(story, formation.history)
   for skipped in 0..story.size - 1 {
     shorter = without_step(story, skipped, formation, rules)
-    expect shorter.last() != story.last() or not forms_assembly(shorter, formation, rules)
+    expect shorter.last() != story.last()
+      or not forms_assembly(shorter, formation, rules)
+      or not all_lasted(without_unneeded_steps(shorter), formation.history)
   }
 }
 
@@ -121,20 +167,47 @@ test "a story leaves out the visits in which an enzyme did nothing" {
   expect story_of(source, u64(each(0..10)), after: 20.0).count(name => name == "hold") <= 3
 }
 
-test "a two-footed random walk's story is 12 landings and the 11 lifts between them" {
+fn two_footed_walker(back_rate: Int) -> Text {
   feet = "Foot(hip[1], sole[2]), Foot(hip[1], sole"
-  source = """
+  """
     molecule Foot(hip, sole)
     molecule Track(prev, next, dock)
     start 1 {feet}[.]), Track(dock[2], next[3]), Track(prev[3]) * 12 by next to prev
     rule front: {feet}[.]), Track(dock[2], next[3]), Track(prev[3], dock[.])
             <-> {feet}[4]), Track(dock[2], next[3]), Track(prev[3], dock[4]) @ 1, 1
     rule back: {feet}[.]), Track(dock[2], prev[3]), Track(next[3], dock[.])
-           <-> {feet}[4]), Track(dock[2], prev[3]), Track(next[3], dock[4]) @ 1, 1
+           <-> {feet}[4]), Track(dock[2], prev[3]), Track(next[3], dock[4]) @ {back_rate}, 1
     shape arrived: Track(dock[_], next[.])
     """
+}
 
-  expect story_of(source, u64(each(0..10))).join(" ") == "front" + " back.reverse front".repeat(11)
+test "a two-footed walker that slips has a story of 12 landings and the 11 lifts between them" {
+  expect story_of(two_footed_walker(back_rate: 0), u64(each(0..10))).join(" ")
+    == "front" + " back.reverse front".repeat(11)
+}
+
+// Only the last time that each of those 23 steps was taken can have lasted. Even that may not have,
+// if the walker went on until that foot lifted, and then came back.
+test "a two-footed random walk's story is those 23 steps, whenever they lasted" {
+  parsed = model.parse(two_footed_walker(back_rate: 1))
+  var direct_seeds = List<Int>()
+  for seed in 0..10 {
+    formation = first_shape_formed(parsed, u64(seed))
+    var last_taken = Map<(Size, List<Size>), Size>()
+    for at, event in formation.history.events {
+      if parsed.rules[event.rule].name is "front" | "back.reverse" {
+        last_taken[(event.rule, event.molecules)] = at
+      }
+    }
+
+    direct = last_taken.values().sorted().map(at => steps.step_of(formation, parsed.rules, at))
+    story = tell(formation, parsed.rules)
+    expect direct.size == 23 and all_lasted(story, formation.history)
+    expect (story == direct) == all_lasted(direct, formation.history)
+    if story == direct { direct_seeds.push(seed) }
+  }
+
+  expect direct_seeds == [1, 2, 6]
 }
 
 test "a story has the step that freed a site without naming it" {
