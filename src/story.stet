@@ -1,32 +1,32 @@
 // Picks out the events of a run that formed an assembly.
 //
 // Following every cause would drag in most of the run, through each molecule that was borrowed and
-// given back. So this starts from the last event, and adds an earlier one only where a kept event
+// given back. So this starts from the last event, and adds earlier ones only where a kept event
 // needs a fact that the start and the kept events before it don't provide.
+//
+// Each event that's added has a change that lasted until the next kept event to use that slot. That
+// stays true as others are added, since they can only bring that next user nearer.
 import ./detours
 import ./history { Formation, History }
 import ./rule { Rule }
-import ./steps { Fact, Slot, Step }
+import ./steps { Slot, Step }
+import ./timeline { Timeline }
 
-// A kept event lacks a fact in this slot. `first_maker` is the earliest event that would provide
-// it, and `maker` is one whose change lasted until it was needed.
-type Gap { event: Size, slot: Slot, first_maker: Size, maker: Size }
-
-// The events that left each fact in one slot, in order.
-type Makers { slot: Slot, by_fact: Map<Fact, List<Size>> = Map() }
+// A kept event lacks a fact in this slot, which no other kept event uses from `since` until then.
+type Gap { event: Size, slot: Slot, since: Size, first_maker: Size, source_count: Size }
 
 type Selection {
   kept: Map<Size, Step> = Map(),
   users: Map<Slot, List<Size>> = Map(),  // The kept events that use each slot, in order.
   gaps: Heap<Gap> = Heap(),
-  makers: Map<Slot, Makers> = Map(),  // For the slots that have been searched.
+  timelines: Map<Slot, Timeline> = Map(),  // For the slots that have been searched.
 }
 
-// The fact that took longest to appear is provided first, since that often fills the other gaps.
-// Where one event first made several facts, the earlier of their makers is likelier to make them
-// all.
+// The fact that took longest to appear comes first, since providing it often fills the other gaps.
+// In a tie, it's the one that says more about how it was made. So a walker is traced by its foot,
+// which knows where it came from, and not by a dock, which can't tell a step on from a step back.
 fn is_filled_before(one: Gap, other: Gap) -> Bool {
-  (-one.first_maker, one.maker) < (-other.first_maker, other.maker)
+  (one.first_maker, one.source_count) > (other.first_maker, other.source_count)
 }
 
 fn Selection.keep(edit self, event: Size, take step: Step, history: History) {
@@ -44,32 +44,6 @@ fn Selection.keep(edit self, event: Size, take step: Step, history: History) {
   @kept[event] = step
 }
 
-fn makers_of(slot: Slot, history: History) -> Makers {
-  var makers = Makers { slot }
-  for revision in history.revisions_of(slot.place()) {
-    makers.by_fact.get_or_insert(slot.fact_of(revision.site), []).push(revision.event)
-  }
-
-  makers
-}
-
-fn Makers.first_from(self, fact: Fact, since: Size) -> Size? {
-  events = try @by_fact.get(fact)
-  events.get(events.partition_point(event => event < since))
-}
-
-// Returns the last event between these two that left the slot as it was just before the first.
-fn Makers.last_undoer(self, maker: Size, user: Size, history: History) -> Size? {
-  events = try @by_fact.get(@slot.fact_before(maker, history))
-  last = try events.get(events.partition_point(event => event < user) - 1)
-  if last > maker { last } else { none }
-}
-
-fn Selection.has_lasted(edit self, slot: Slot, maker: Size, user: Size, history: History) -> Bool {
-  makers = @makers.get_or_insert_by(slot, () => makers_of(slot, history))
-  makers.last_undoer(maker, user, history) is none
-}
-
 // Returns none if the event would find what it needs in the slot.
 fn Selection.gap_at(edit self, slot: Slot, event: Size, history: History) -> Gap? {
   users = @users[slot]
@@ -78,34 +52,29 @@ fn Selection.gap_at(edit self, slot: Slot, event: Size, history: History) -> Gap
   needed = slot.fact_before(event, history)
   if slot.fact_before(since, history) == needed { return none }
 
-  makers = @makers.get_or_insert_by(slot, () => makers_of(slot, history))
-  first_maker = makers.first_from(needed, since) else panic("something made the fact")
-
-  // Start over each time that the slot went back. The very latest maker would last too, but may be
-  // the end of an excursion, which the story would then have to tell.
-  var maker = first_maker
-  while makers.last_undoer(maker, event, history) is some(undoer) {
-    maker = makers.first_from(needed, undoer) else panic("something made the fact again")
-  }
-
-  Gap { event, slot, first_maker, maker }
+  changes = @timelines.get_or_insert_by(slot, () => Timeline(slot, history))
+  first_maker = changes.first_maker(needed, since)
+  Gap { event, slot, since, first_maker, source_count: changes.source_count(needed) }
 }
 
 // Returns the steps in the order that they happened.
 pub fn tell(formation: Formation, rules: [Rule]) -> List<Step> {
-  last = formation.history.events.size - 1
+  history = formation.history
+  last = history.events.size - 1
   var selection = Selection {}
-  selection.keep(last, steps.step_of(formation, rules, last), formation.history)
+  selection.keep(last, steps.step_of(formation, rules, last), history)
   while selection.gaps.pop(is_filled_before) is some(gap) {
-    is_still_open = selection.gap_at(gap.slot, gap.event, formation.history) == gap
-    if is_still_open {
-      selection.keep(gap.maker, steps.step_of(formation, rules, gap.maker), formation.history)
+    is_still_open = selection.gap_at(gap.slot, gap.event, history) == gap
+    if not is_still_open { continue }
+    for event in selection.timelines[gap.slot].shortest_route(gap.since, gap.event) {
+      selection.keep(event, steps.step_of(formation, rules, event), history)
     }
   }
 
   events = selection.kept.keys().sorted()
   story = events.map(event => selection.kept[event])
   detours.remove(story, (slot, maker, user) => {
-    selection.has_lasted(slot, events[maker], events[user], formation.history)
+    changes = selection.timelines.get_or_insert_by(slot, () => Timeline(slot, history))
+    changes.has_lasted(events[maker], events[user])
   })
 }

@@ -151,6 +151,24 @@ test "a random walk's story leaves out the steps that were walked back" {
   expect story_of(source, u64(each(0..10))) == List<Text>.filled(12, "hop")
 }
 
+test "a walker that has wandered round a ring is told to go one way round, and only once" {
+  source = """
+    molecule Foot(sole)
+    molecule Track(prev, next, dock, mark\{plain, goal})
+    start 1 Foot(sole[1]), Track(prev[5], dock[1], next[2]),
+            Track(prev[2], next[3]) * 4 by next to prev, Track(prev[3], mark\{goal}, next[4]),
+            Track(prev[4], next[5]) * 4 by next to prev
+    rule hop: Foot(sole[1]), Track(dock[1], next[2]), Track(prev[2], dock[.])
+          <-> Foot(sole[1]), Track(dock[.], next[2]), Track(prev[2], dock[1]) @ 1, 1
+    shape arrived: Track(dock[_], mark\{goal})
+    """
+
+  // The last hop may reach the goal from its far side, which takes two more.
+  story = story_of(source, u64(each(0..30)), after: 100.0)
+  expect story.count(name => name == story[0]) - story.count(name => name != story[0]) == 5
+  expect story[..story.size - 1].all(name => name == story[0])
+}
+
 // Each mark needs a visit from an enzyme, and the firing that ends the story may end a third visit.
 test "a story leaves out the visits in which an enzyme did nothing" {
   source = """
