@@ -20,10 +20,16 @@ pub data Model {
 }
 
 pub fn parse(source: Str) -> Model {
+  claim if succeeds {
+    every shape in result.shapes { pieces.is_connected(shape.piece.form) }
+  }
+
   // The scanner only ends a line or a comment at an LF.
   text = source.trim_prefix(byte_order_mark).replace("\r\n", "\n").replace("\r", "\n")
   var model = Model {}, input = notation.scanner(text)
   while input.skip_to_token() is not none {
+    invariant every shape in model.shapes { pieces.is_connected(shape.piece.form) }
+
     offset = input.offset()
     match input.eat_while(name_bytes) {
       "molecule" => model.kinds.push(notation.read_kind(edit input, model.kinds))
@@ -87,6 +93,14 @@ fn Model.read_direction(
   @rules.push(added)
 }
 
+fn only_piece(whole: Pattern) -> Piece? {
+  require whole.is_well_formed()
+  claim if result is some(piece) { pieces.is_connected(piece.form) }
+
+  [piece] = pieces.split(whole) else return none
+  piece
+}
+
 fn Model.read_shape(edit self, edit input: Scanner) {
   name = read_new_name(edit input, "shape", @shapes.map(known => known.name))
   if name.text == "time" {
@@ -94,7 +108,7 @@ fn Model.read_shape(edit self, edit input: Scanner) {
   }
 
   input.expect_token(":")
-  [piece] = pieces.split(read_pattern(edit input, @kinds)) else fail input.error_at(
+  piece = only_piece(read_pattern(edit input, @kinds)) else fail input.error_at(
     name.offset,
     "the molecules of shape {name.text} aren't all joined by bonds",
   )

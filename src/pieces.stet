@@ -50,6 +50,17 @@ pub spec fn is_split(found: [Piece], whole: Pattern) -> Bool {
   }
 }
 
+// Whether bonds join every part of the pattern to its first.
+pub spec fn is_connected(whole: Pattern) -> Bool {
+  every group: List<Size> {
+    if is_closed(group, whole) {
+      every member: Size {
+        member >= whole.parts.size or group.has(member) == group.has(0)
+      }
+    }
+  }
+}
+
 fn test_key(test: Test) -> List<Int> {
   (link, molecule, site) = match test.link {
     none => (0, 0, 0)
@@ -124,10 +135,18 @@ fn piece_around(whole: Pattern, member: Size) -> Piece {
 // Returns the pieces in the order of their forms.
 pub fn split(whole: Pattern) -> List<Piece> {
   claim if whole.is_well_formed() { is_split(result, whole) }
+  claim if whole.is_well_formed() and is_connected(whole) { result.size == 1 }
+  claim if whole.is_well_formed() {
+    every piece in result { is_connected(piece.form) }
+  }
 
   var found = List<Piece>(), seen = Set<Size>()
   for member in 0..whole.parts.size {
     invariant every piece in found { piece.is_from(whole) }
+    invariant if whole.is_well_formed() {
+      every piece in found { piece.members.size > 0 and is_connected(piece.form) }
+    }
+
     invariant every known: Size {
       seen.has(known) == any piece in found { piece.members.has(known) }
     }
@@ -139,11 +158,16 @@ pub fn split(whole: Pattern) -> List<Piece> {
     if seen.has(member) { continue }
     piece = piece_around(whole, member)
     proof no_bond_leaves(piece, whole)
+    proof joined_piece_is_connected(piece, member, whole)
     seen.extend(piece.members)
     found.push(piece)
   }
 
   found.sort_by(piece => sort_key(piece.form))
+  prove if whole.is_well_formed() and is_connected(whole) { found.size == 1 } by {
+    connected_pattern_is_one_piece(found, whole)
+  }
+
   found
 }
 

@@ -2,6 +2,7 @@
 import random { Rng }
 import ./mixture { Mixture, Place }
 import ./model { Model }
+import ./pieces
 import ./tally { Tally, Tracked }
 
 pub data Firing { time: F64, rule: Size, molecules: List<Size>, changed: List<Place> }
@@ -55,6 +56,7 @@ pub fn Simulation.match_count(self, rule: Size) -> i128 {
   spec found = result * @model.rules[rule].symmetry
   claim found == @counts[@left_sides[rule].term_id]
   claim if @left_sides[rule].pieces is [piece] { found == piece.form.fresh_count(@mixture) }
+  claim if pieces.is_connected(@model.rules[rule].left) { @left_sides[rule].pieces is [_] }
 
   @distinct_count(@left_sides[rule], @model.rules[rule].symmetry)
 }
@@ -62,6 +64,7 @@ pub fn Simulation.match_count(self, rule: Size) -> i128 {
 pub fn Simulation.shape_count(self, shape: Size) -> i128 {
   spec found = result * @model.shapes[shape].piece.symmetry
   claim if @shapes[shape].pieces is [piece] { found == piece.form.fresh_count(@mixture) }
+  claim if pieces.is_connected(@model.shapes[shape].piece.form) { @shapes[shape].pieces is [_] }
 
   @distinct_count(@shapes[shape], @model.shapes[shape].piece.symmetry)
 }

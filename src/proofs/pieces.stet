@@ -31,6 +31,53 @@ proof fn no_bond_leaves(piece: Piece, whole: Pattern) {
   claim is_closed(piece.members, whole)
 }
 
+// No bond leaves the first piece, so it has every part, and none is left for a second.
+proof fn connected_pattern_is_one_piece(found: [Piece], whole: Pattern) {
+  require is_split(found, whole), is_connected(whole), whole.parts.size > 0
+  require every piece in found { piece.members.size > 0 }
+  claim found.size == 1
+
+  prove any piece in found { piece.members.has(0) }
+
+  no_bond_leaves(found[0], whole)
+  if found.size > 1 {
+    prove found[0].members.has(found[0].members[0])
+    prove found[0].members.has(found[1].members[0])
+  }
+}
+
+// A way to separate the parts of the form would also separate its members in the whole pattern.
+proof fn joined_piece_is_connected(piece: Piece, root: Size, whole: Pattern) {
+  require piece.is_from(whole)
+  claim if are_joined_to(root, piece.members, whole) { is_connected(piece.form) }
+
+  prove every group: List<Size> {
+    if are_joined_to(root, piece.members, whole) and is_closed(group, piece.form) {
+      every part: Size {
+        part >= piece.members.size or group.has(part) == group.has(0)
+      }
+    }
+  } by {
+    group_has_all_or_none(piece, root, whole, group)
+  }
+}
+
+proof fn group_has_all_or_none(piece: Piece, root: Size, whole: Pattern, group: List<Size>) {
+  require piece.is_from(whole), are_joined_to(root, piece.members, whole)
+  require is_closed(group, piece.form)
+  claim every part: Size {
+    part >= piece.members.size or group.has(part) == group.has(0)
+  }
+
+  members = piece.members.filter(member => any part in group { piece.members.get(part) == member })
+  prove every part: Size {
+    part >= piece.members.size or members.has(piece.members[part]) == group.has(part)
+  }
+
+  prove is_closed(members, whole)
+  prove every member in piece.members { members.has(member) == members.has(root) }
+}
+
 // Whether `molecules` has a match of this piece, at the positions of its members.
 pub spec fn Piece.is_matched_in(self, mixture: Mixture, molecules: [Size]) -> Bool {
   any found: List<Size> {
