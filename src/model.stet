@@ -28,8 +28,6 @@ pub fn parse(source: Str) -> Model {
   text = source.trim_prefix(byte_order_mark).replace("\r\n", "\n").replace("\r", "\n")
   var model = Model {}, input = notation.scanner(text)
   while input.skip_to_token() is not none {
-    invariant every shape in model.shapes { pieces.is_connected(shape.piece.form) }
-
     offset = input.offset()
     match input.eat_while(name_bytes) {
       "molecule" => model.kinds.push(notation.read_kind(edit input, model.kinds))

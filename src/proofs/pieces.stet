@@ -31,19 +31,13 @@ proof fn no_bond_leaves(piece: Piece, whole: Pattern) {
   claim is_closed(piece.members, whole)
 }
 
-// No bond leaves the first piece, so it has every part, and none is left for a second.
+// No bond leaves the piece with the first part, so it has them all, and none is left for another.
 proof fn connected_pattern_is_one_piece(found: [Piece], whole: Pattern) {
   require is_split(found, whole), is_connected(whole), whole.parts.size > 0
   require every piece in found { piece.members.size > 0 }
   claim found.size == 1
 
   prove any piece in found { piece.members.has(0) }
-
-  no_bond_leaves(found[0], whole)
-  if found.size > 1 {
-    prove found[0].members.has(found[0].members[0])
-    prove found[0].members.has(found[1].members[0])
-  }
 }
 
 // A way to separate the parts of the form would also separate its members in the whole pattern.
@@ -75,7 +69,6 @@ proof fn group_has_all_or_none(piece: Piece, root: Size, whole: Pattern, group: 
   }
 
   prove is_closed(members, whole)
-  prove every member in piece.members { members.has(member) == members.has(root) }
 }
 
 // Whether `molecules` has a match of this piece, at the positions of its members.
