@@ -5,29 +5,35 @@ import ./history { History }
 import ./steps { Fact, Slot }
 
 // A stretch of the run in which the slot held one fact. It starts with the first event to find it.
-type Period { start: Size, fact: Fact }
+type Period { start: Size, fact_id: Size }
+
+// When the slot held one fact, and the ids of the facts that it ever replaced.
+type Occurrences { periods: List<Size> = [], sources: Set<Size> = Set() }
 
 pub type Timeline {
-  periods: List<Period> = [],  // Elsewhere, a period is its position here.
-  periods_of: Map<Fact, List<Size>> = Map(),
-  sources: Map<Fact, Set<Fact>> = Map(),  // The facts that each one has ever replaced.
+  periods: List<Period> = [],             // Elsewhere, a period is its position here.
+  facts: Map<Fact, Occurrences> = Map(),  // A fact's id is its position here.
 }
 
-fn Timeline.add(edit self, period: Period) {
+fn Timeline.add(edit self, start: Size, fact: Fact) {
+  fact_id = @facts.position(fact) else @facts.size
+  if fact_id == @facts.size { @facts[fact] = Occurrences {} }
+
+  edit occurrences = @facts.value_at(fact_id)
   if @periods.last() is some(previous) {
-    if previous.fact == period.fact { return }
-    @sources.get_or_insert(period.fact, Set()).add(previous.fact)
+    if previous.fact_id == fact_id { return }
+    occurrences.sources.add(previous.fact_id)
   }
 
-  @periods_of.get_or_insert(period.fact, []).push(@periods.size)
-  @periods.push(period)
+  occurrences.periods.push(@periods.size)
+  @periods.push(Period { start, fact_id })
 }
 
 pub fn Timeline.new(slot: Slot, history: History) -> Timeline {
   var timeline = Timeline {}
-  timeline.add(Period { start: 0, fact: slot.fact_before(0, history) })
+  timeline.add(start: 0, slot.fact_before(0, history))
   for revision in history.revisions_of(slot.place()) {
-    timeline.add(Period { start: revision.event + 1, fact: slot.fact_of(revision.site) })
+    timeline.add(start: revision.event + 1, slot.fact_of(revision.site))
   }
 
   timeline
@@ -39,30 +45,30 @@ fn Timeline.period_before(self, event: Size) -> Size {
 
 fn Timeline.maker_of(self, period: Size) -> Size { @periods[period].start - 1 }
 
-fn Timeline.last_period_of(self, fact: Fact, up_to: Size) -> Size? {
-  periods = @periods_of[fact]
+fn Timeline.last_period_of(self, fact_id: Size, up_to: Size) -> Size? {
+  periods = @facts.value_at(fact_id).periods
   periods.get(periods.partition_point(period => period <= up_to) - 1)
 }
 
 // Returns the first event from `since` on to make this fact. There has to be one.
 pub fn Timeline.first_maker(self, fact: Fact, since: Size) -> Size {
-  periods = @periods_of[fact]
+  periods = @facts[fact].periods
   @maker_of(periods[periods.partition_point(period => @periods[period].start <= since)])
 }
 
 // Returns how many different facts this one ever replaced. There has to be one.
-pub fn Timeline.source_count(self, fact: Fact) -> Size { @sources[fact].size }
+pub fn Timeline.source_count(self, fact: Fact) -> Size { @facts[fact].sources.size }
 
 pub fn Timeline.has_lasted(self, maker: Size, user: Size) -> Bool {
   before = @period_before(maker)
-  @last_period_of(@periods[before].fact, up_to: @period_before(user)) == before
+  @last_period_of(@periods[before].fact_id, up_to: @period_before(user)) == before
 }
 
-// Returns the period that a change from `source` began, if that made the fact of period `needed`
-// and lasted until then. Only the latest change from `source` can have lasted.
-fn Timeline.lasting_change(self, source: Fact, needed: Size) -> Size? {
-  begun = (try @last_period_of(source, up_to: needed)) + 1
-  if @periods[begun].fact == @periods[needed].fact { begun } else { none }
+// Returns the period that a change from this source began, if that made the fact of period `needed`
+// and lasted until then. Only the latest change from a source can have lasted.
+fn Timeline.lasting_change(self, source_id: Size, needed: Size) -> Size? {
+  begun = (try @last_period_of(source_id, up_to: needed)) + 1
+  if @periods[begun].fact_id == @periods[needed].fact_id { begun } else { none }
 }
 
 // Returns the fewest events that take the slot from what it held before `since` to the other fact
@@ -75,7 +81,7 @@ pub fn Timeline.shortest_route(self, since: Size, user: Size) -> List<Size> {
   loop {
     event = next_of.key_at(at)
     needed = @period_before(event)
-    if @lasting_change(@periods[first].fact, needed) is some(begun) {
+    if @lasting_change(@periods[first].fact_id, needed) is some(begun) {
       var route: List<Size> = [@maker_of(begun)], next = event
       while next != user {
         route.push(next)
@@ -85,8 +91,8 @@ pub fn Timeline.shortest_route(self, since: Size, user: Size) -> List<Size> {
       return route
     }
 
-    for source in @sources[@periods[needed].fact] {
-      if @lasting_change(source, needed) is some(begun) and begun > first {
+    for source_id in @facts.value_at(@periods[needed].fact_id).sources {
+      if @lasting_change(source_id, needed) is some(begun) and begun > first {
         _ = next_of.get_or_insert(@maker_of(begun), event)
       }
     }
