@@ -119,8 +119,10 @@ fn try_step(moves: [Move], edit holds: [Bool]) -> Bool {
   true
 }
 
+// Takes back a step whose changes no later step has used.
 fn undo_step(moves: [Move], edit holds: [Bool]) {
   for move in moves {
+    if move.before == move.after { continue }  // What it only looked at may have changed since.
     holds[move.after] = false
     holds[move.before] = true
   }

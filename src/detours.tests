@@ -132,3 +132,14 @@ test "each step keeps a change that lasted, however long the story is" (seed: u6
   expect replayed(kept) == kept and kept.last() == run.last()
   for at in 0..kept.size - 1 { expect has_lasting_change(kept[at], kept[at + 1..], run) }
 }
+
+test "removing a step that served a detour doesn't bring back what that step only looked at" {
+  fetch_tool_while_shut = step_with([(0, 0, 1), (2, 0, 0)])
+  open_and_load = step_with([(2, 0, 1), (3, 0, 1)])
+  damage = step_with([(1, 0, 1)])
+  repair = step_with([(0, 1, 1), (1, 1, 0)])
+  shut = step_with([(2, 1, 0)])
+  finish = step_with([(1, 0, 2), (2, 0, 0), (3, 1, 1)])
+  story = [fetch_tool_while_shut, open_and_load, damage, repair, shut, finish]
+  expect remove(story, always_lasts) == [open_and_load, shut, finish]
+}
