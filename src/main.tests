@@ -393,3 +393,23 @@ test "a detour stays if the change that it repairs didn't last" with scenarios {
 
   expect_output(porter, "story m.rules delivered --until 100 --seed 3", expected)
 }
+
+const held_pair = """
+  molecule A(x)
+  molecule B(x)
+  start 1 A(x[1]), B(x[1])
+  rule free: A(x[_]), B(x[_]) -> A(x[.]), B(x[_]) @ 1
+  shape free_a: A(x[.])
+  shape free_b: B(x[.])
+  """
+
+test "a rule may free a [_] that it keeps, from its other end" with scenarios {
+  expected = """
+    time,free_a,free_b
+    0,0,0
+    100,1,1
+
+    """
+
+  expect_output(held_pair, "run m.rules --until 100 --samples 1 --seed 1", expected)
+}
