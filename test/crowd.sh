@@ -23,3 +23,6 @@ END
 timeout 30 "$PROGRAM" story ring.rules arrived --after 1000 --until 2000 --seed 1 > story
 test "$(grep -c ' hop ' story)" -eq 92100
 test "$(wc -l < story)" -eq 92103
+
+# No two of its steps show the same time.
+test "$(awk '$3 == "hop" { print $2 }' story | uniq | wc -l)" -eq 92100
