@@ -2,9 +2,9 @@
 
 ## Open questions
 - **Should a two-footed walker that steps back get its shortest story, even though a landing in it
-  didn't last?** Its story should be no longer than a direct walk, but rule 9 can forbid that. A foot
-  lands, the walker goes on until that foot lifts, and then it comes back and repeats the step after
-  that landing. On a track of 12 steps with equal rates, no story of the direct 23 steps keeps
+  didn't last?** Its story should be no longer than a direct walk, but rule 9 can forbid that. A
+  foot lands, the walker goes on until that foot lifts, and then it comes back and repeats the step
+  after that landing. On a track of 12 steps with equal rates, no story of the direct 23 steps keeps
   rule 9 for 82 of seeds 0 to 99. Today rule 9 wins, and such a story keeps some steps back: they
   average 30 steps, where the shortest that keep rule 9 average 27.5. The same goes for a walker
   that's only a state of the track, since no site then records where it came from.
