@@ -1,13 +1,7 @@
 # Notes
 
 ## Open questions
-- **Should a two-footed walker that steps back get its shortest story, even though a landing in it
-  didn't last?** Its story should be no longer than a direct walk, but rule 9 can forbid that. A
-  foot lands, the walker goes on until that foot lifts, and then it comes back and repeats the step
-  after that landing. On a track of 12 steps with equal rates, no story of the direct 23 steps keeps
-  rule 9 for 82 of seeds 0 to 99. Today rule 9 wins, and such a story keeps some steps back: they
-  average 30 steps, where the shortest that keep rule 9 average 27.5. The same goes for a walker
-  that's only a state of the track, since no site then records where it came from.
+None.
 
 ## Rules that must always hold
 1. A site holds at most one bond, and every bond is recorded at both ends.
@@ -15,7 +9,8 @@
 3. After each firing, every match count equals a fresh count.
 4. Symmetric matches count once, however the rule or the shape is written.
 5. A rule fires in proportion to its rate and its matches, and each match is as likely as another.
-6. A story has only steps that really happened, and those steps alone form the assembly.
+6. A story has only steps that really happened. Replayed alone, they form the assembly, and each is
+   of the sort that it names, local or plain.
 7. The same model and seed give the same run, whatever is reported about it.
 8. A rule only fires on a match of its left side, and leaves it as its right side says, except that
    a `[_]` that's kept on the right is only a condition, so the same rule may free it from its other
@@ -23,6 +18,10 @@
 9. Every step of a story but the last made a change that lasted until a step that needs it, however
    long the story is. A change to a site's state or bond lasted if, in the whole run between those
    two firings, that state or bond never went back to what it was just before the change.
+10. After each firing, each match of a direction with a local rate is counted once, as the sort that
+    a fresh look at the bonds gives it. For rule 5, each sort is a rule of its own.
+11. A model with no local rate pays nothing for them: each seed gives the output that it gave before
+    there were any, and as fast.
 
 ## Other rules that a user would notice
 - No rule makes or destroys a molecule. Fuel is used up by changing its state.
@@ -31,7 +30,12 @@
 - A match depends on the left side alone. So `A(x[_]), B(x[_]) -> A(x[.]), B(x[_])` matches an A and
   a B that hold each other, and frees both.
 - A match uses a different molecule for each one that the pattern lists. Molecules that a rule
-  doesn't join may still be in the same assembly, and the rate is the same either way.
+  doesn't join may still be in the same assembly. Only a local rate tells those matches apart.
+- A local rate needs a left side of exactly two pieces. A `[_]` doesn't join two molecules into one
+  piece, but the bond that it matches can be part of a path.
+- `within` takes a whole number of 1 or more, however large, so `2.0` and `1e3` are refused.
+- With a local rate, a firing may take longer in a larger assembly, but not much longer because
+  there are more assemblies, or because one sort of match is rare.
 - A shape counts matches, and not assemblies, so one assembly can add more than 1.
 - A site with neither a state nor a bond, as in `A(x)`, is refused, since other languages disagree
   about what it means.
@@ -47,12 +51,20 @@
   at which no two steps with different times look alike. No time has trailing zeros.
 - For each state or bond that a step tests, `needs` lists the latest earlier step to change it. The
   last step also tests the whole shape.
+- A local step also tests the bonds of one path that really joined its pieces, within its limit.
+- A plain step of a direction with a local rate also needs the releases that keep it from being
+  local when the story is replayed alone. It needs only that those bonds are gone, so `needs` lists
+  the release, and not a later step that used the same site.
+- Where several paths or releases would do, a story may use any. These needs count for rule 9 and
+  for detours, as others do.
 - Molecules are numbered from 1, in the order of the `start` statements.
 - An assembly that's there at the start has no story, unless it comes apart and forms again.
 - A story leaves out detours, except where that would break rule 9. Once a change has lasted until
   one step that needs it, undoing and redoing it is still a detour.
 - A story isn't always the shortest possible, and where several keep these rules, any will do. But a
   walker's slips and steps back don't lengthen it, if its direct steps all lasted.
+- Steps that lasted matter more than a short story. So a two-footed walker that backs up, or one
+  that's only a state of the track, may keep some of its steps back.
 - A story keeps the partner that a `[_]` really had.
 - A story of more than 20,000 steps may keep a detour that can't be taken out 20 steps at a time.
 - Counts are exact. A run stops with exit code 1 if counting would pass about 10^38, or if the total
