@@ -99,6 +99,28 @@ pub fn random_mixture(edit rng: Rng, planted: Pattern) -> Mixture {
   mixture
 }
 
+// A few assemblies, with branches and rings.
+pub fn random_tangle(edit rng: Rng) -> Mixture {
+  var mixture = Mixture()
+  for _ in 0..rng.between(1, 3) {
+    size = rng.between(1, 9)
+    var draft = filled_in(edit rng, outline(edit rng, size, mention_chance: 0.9))
+    for later in 1..size {
+      one = Place { molecule: later - 1, site: Size(rng.below(3)) }
+      other = Place { molecule: later, site: Size(rng.below(3)) }
+      is_bound = [one, other].any(
+        place => draft.parts[place.molecule].test_of(place.site)?.link is some(:to(_))
+      )
+
+      if not is_bound { draft.join(one, other) }
+    }
+
+    draft.add_to(edit mixture, samples.sample_kinds())
+  }
+
+  mixture
+}
+
 // Random rules, and some simple ones that keep the mixture moving.
 pub fn random_rules(edit rng: Rng) -> List<Sides> {
   var rules = List.filled_by(3, _ => random_sides(edit rng))

@@ -85,6 +85,18 @@ pub fn distinct_matches(left: Pattern, right: Pattern, graph: [Molecule]) -> i12
   Set.of(roles).size
 }
 
+// Returns the molecules that a path of at most this many bonds joins to any of these.
+pub fn reached(from: [Size], max_bonds: Int, graph: [Molecule]) -> Set<Size> {
+  var found = Set.of(from)
+  for _ in 0..min(max_bonds, graph.size) {
+    for molecule in found.keys() {
+      found.extend(graph[molecule].sites.filter_map(site => site.partner?.molecule))
+    }
+  }
+
+  found
+}
+
 pub fn all_orders(size: Int) -> List<List<Size>> {
   var orders: List<List<Size>> = [[]]
   for next in 0..size {
