@@ -1,6 +1,7 @@
 // Random mixtures and rules. They're small, and mostly of one kind of molecule, so that matches
 // often overlap and are often symmetric.
 import random { Rng }
+import ./locality
 import ./mixture { Mixture, Place }
 import ./model { Model, Shape, Start }
 import ./pattern { Link, Part, Pattern, Test }
@@ -119,6 +120,28 @@ pub fn random_tangle(edit rng: Rng) -> Mixture {
   }
 
   mixture
+}
+
+const common_pieces: List<Text> = [
+  "A()",
+  "A(x[.])",
+  "A(y[_])",
+  `A(s{u})`,
+  "B()",
+  "A(x[1]), A(y[1])",
+  "A(x[1]), A(x[1])",
+  "A(s[1]), A(y[1])",
+  "A() * 3 by x to y",
+]
+
+// A connected form that a random mixture often has.
+pub fn common_form(edit rng: Rng) -> Pattern {
+  pieces.split(samples.pattern_of(common_pieces[rng.below(common_pieces.size)]))[0].form
+}
+
+// How many bonds the path of a local match may have.
+pub fn random_limit(edit rng: Rng) -> Int {
+  if rng.chance(0.3) { locality.any_length } else { rng.between(1, 4) }
 }
 
 // Random rules, and some simple ones that keep the mixture moving.
