@@ -1,7 +1,7 @@
 // Random mixtures and rules. They're small, and mostly of one kind of molecule, so that matches
 // often overlap and are often symmetric.
 import random { Rng }
-import ./locality
+import ./locality { Locality, Sort }
 import ./mixture { Mixture, Place }
 import ./model { Model, Shape, Start }
 import ./pattern { Link, Part, Pattern, Test }
@@ -9,7 +9,7 @@ import ./pieces
 import ./rule { Rule }
 import ./samples
 
-pub data Sides { left: Pattern, right: Pattern }
+pub data Sides { left: Pattern, right: Pattern, locality: Locality? = none }
 
 // Returns parts whose tests only say what's mentioned, and not yet how.
 fn outline(edit rng: Rng, size: Int, mention_chance: F64) -> Pattern {
@@ -155,13 +155,27 @@ pub fn random_rules(edit rng: Rng) -> List<Sides> {
   rules
 }
 
+// The same, but each rule with two pieces is a plain rule and a local one.
+pub fn tethered_rules(edit rng: Rng) -> List<Sides> {
+  signal = Sides {
+    left: samples.pattern_of(`A(s{p}), A(s{u})`),
+    right: samples.pattern_of(`A(s{p}), A(s{p})`),
+  }
+
+  (random_rules(edit rng) + [signal]).flat_map(sides => {
+    if pieces.split(sides.left).size != 2 { return [sides] }
+    max_bonds = random_limit(edit rng)
+    Sort.all.map(sort => Sides { ..sides, locality: Locality { sort, max_bonds } })
+  })
+}
+
 // The model's shapes are what its rules make.
 pub fn random_model(edit rng: Rng, rules: [Sides]) -> Model {
   planted = rules[0].left
   Model {
     kinds: samples.sample_kinds(),
     starts: [planted, bystanders(edit rng, planted)].map(contents => Start { copies: 1, contents }),
-    rules: rules.map(sides => Rule("random", sides.left, sides.right, 1.0)),
+    rules: rules.map(sides => Rule("random", sides.left, sides.right, 1.0, sides.locality)),
     shapes: rules
       .flat_map(sides => pieces.split(sides.right))
       .map(piece => Shape { name: "made", piece }),

@@ -1,4 +1,5 @@
 // Slow and obvious versions of matching and rewriting, which share no logic with the real ones.
+import ./locality { Locality }
 import ./mixture { Molecule, Place }
 import ./pattern { Part, Pattern, Test }
 
@@ -77,8 +78,14 @@ fn tests_on(side: Pattern, at: Size, chosen: [Size]) -> List<Test> {
 }
 
 // Two matches are the same if they ask the same of each molecule, and do the same to it.
-pub fn distinct_matches(left: Pattern, right: Pattern, graph: [Molecule]) -> i128 {
-  roles = all_matches(left, graph).map(chosen => List.filled_by(graph.size, molecule => {
+pub fn distinct_matches(
+  left: Pattern,
+  right: Pattern,
+  graph: [Molecule],
+  wanted: Locality? = none,
+) -> i128 {
+  matches = all_matches(left, graph).filter(chosen => is_of_sort(wanted, left, graph, chosen))
+  roles = matches.map(chosen => List.filled_by(graph.size, molecule => {
     chosen.find(molecule).map(at => (tests_on(left, at, chosen), tests_on(right, at, chosen)))
   }))
 
@@ -95,6 +102,23 @@ pub fn reached(from: [Size], max_bonds: Int, graph: [Molecule]) -> Set<Size> {
   }
 
   found
+}
+
+// Whether a match is of the sort that a rule takes. One piece is all that the pattern's bonds join
+// to its first part, and the other is the rest.
+pub fn is_of_sort(wanted: Locality?, left: Pattern, graph: [Molecule], chosen: [Size]) -> Bool {
+  Locality { sort, max_bonds } = wanted else return true
+  var first = Set.of([chosen[0]])
+  for _ in left.parts {
+    for at, part in left.parts {
+      for test in part.tests {
+        if test.link is some(:to(end)) and first.has(chosen[end.molecule]) { first.add(chosen[at]) }
+      }
+    }
+  }
+
+  near = reached(first.keys(), max_bonds, graph)
+  chosen.any(molecule => not first.has(molecule) and near.has(molecule)) == (sort is :local)
 }
 
 pub fn all_orders(size: Int) -> List<List<Size>> {

@@ -1,6 +1,7 @@
 // A rule turns a match of its left side into a match of its right side.
 part proofs/rule
 
+import ./locality { Locality }
 import ./mixture { Mixture, Place }
 import ./pattern { Link, Part, Pattern, Test, is_at, locate }
 import ./pieces
@@ -13,6 +14,7 @@ type Action = release(Place) | bind(Place, Place) | set_state(Place, Size)
 pub type Rule {
   pub readonly name: Text,
   pub readonly rate: Rate,
+  pub readonly locality: Locality?,  // If it's none, the rule takes matches of either sort.
   pub readonly left: Pattern,
   right: ProofOnly<Pattern>,
   // How many matches of the left side are one and the same match of the rule.
@@ -27,6 +29,7 @@ pub table RuleError   | message: Str {
   different_sites     | "a site's state or bond has to be given on both sides or on neither"
   unknown_partner     | "[_] can only be on the right if it's on the left too"
   too_symmetric       | "it has too many symmetries to count"
+  not_two_pieces      | "a local rate needs a left side of exactly two pieces"
 }
 
 spec fn Action.is_within(self, left: Pattern) -> Bool {
@@ -123,15 +126,23 @@ fn overlay(left: Pattern, right: Pattern) -> Pattern {
   both
 }
 
-pub fn Rule.new(name: Str, left: Pattern, right: Pattern, rate: Rate) -> Rule {
+pub fn Rule.new(
+  name: Str,
+  left: Pattern,
+  right: Pattern,
+  rate: Rate,
+  locality: Locality? = none,
+) -> Rule {
   require left.is_well_formed() and right.is_well_formed()
   claim if succeeds { result.left == left and result.right == right }
 
   check_sides(left, right)
+  if locality is not none and pieces.split(left).size != 2 { fail RuleError.not_two_pieces }
   symmetry = pieces.symmetry(overlay(left, right)) else fail RuleError.too_symmetric
   Rule {
     name,
     rate,
+    locality,
     left,
     right: proof_only(right),
     symmetry,

@@ -1,9 +1,11 @@
 // Fires a model's rules at random, by Gillespie's direct method.
 import random { Rng }
+import ./locality { Sort }
 import ./mixture { Mixture, Place }
 import ./model { Model }
 import ./pieces
 import ./tally { Tally, Tracked }
+import ./tethers { Tether, Tethers }
 
 pub data Firing { time: F64, rule: Size, molecules: List<Size>, changed: List<Place> }
 
@@ -14,11 +16,16 @@ pub table Overflow | message: Str {
 
 type Upcoming { time: F64, rule: Size }
 
+// The matches of its left side that a rule takes, if it only takes one sort.
+type Share { sort: Sort, tether_id: Size }
+
 pub type Simulation {
   pub readonly model: Model,
   pub readonly mixture: Mixture,
   tally: Tally,
+  tethers: Tethers,
   left_sides: List<Tracked>,
+  shares: List<Share?>,
   shapes: List<Tracked>,
   counts: List<i128> = [],
   rng: Rng,
@@ -40,25 +47,41 @@ pub fn Simulation.new(take model: Model, seed: u64) -> Simulation {
   var tally = Tally()
   left_sides = model.rules.map(rule => tally.track(rule.left, mixture))
   shapes = model.shapes.map(shape => tally.track(shape.piece.form, mixture))
-  var created = Simulation { model, mixture, tally, left_sides, shapes, rng: random.new(seed) }
+  var tethers = Tethers()
+  shares = List.filled_by(model.rules.size, rule => {
+    wanted = model.rules[rule].locality else return none
+    [first, second] = left_sides[rule].pieces else panic("a rule with a locality has two pieces")
+    tether = Tether { forms: [first.form, second.form], max_bonds: wanted.max_bonds }
+    Share { sort: wanted.sort, tether_id: tethers.track(tether, mixture) }
+  })
+
+  rng = random.new(seed)
+  var created = Simulation { model, mixture, tally, tethers, left_sides, shares, shapes, rng }
   created.plan_after(0.0)
   created
 }
 
 // Each match is found once for each symmetry.
-fn Simulation.distinct_count(self, tracked: Tracked, symmetry: i128) -> i128 {
-  require @counts[tracked.term_id] % symmetry == 0
+fn distinct_count(found: i128, symmetry: i128) -> i128 {
+  require found % symmetry == 0
 
-  @counts[tracked.term_id] / symmetry
+  found / symmetry
 }
 
 pub fn Simulation.match_count(self, rule: Size) -> i128 {
   spec found = result * @model.rules[rule].symmetry
-  claim found == @counts[@left_sides[rule].term_id]
+  claim if @model.rules[rule].locality is none { found == @counts[@left_sides[rule].term_id] }
   claim if @left_sides[rule].pieces is [piece] { found == piece.form.fresh_count(@mixture) }
   claim if pieces.is_connected(@model.rules[rule].left) { @left_sides[rule].pieces is [_] }
 
-  @distinct_count(@left_sides[rule], @model.rules[rule].symmetry)
+  all = @counts[@left_sides[rule].term_id]
+  taken: i128 = match @shares[rule] {
+    none => all
+    some(Share { sort: :local, tether_id }) => @tethers.local_count(tether_id)
+    some(Share { sort: :plain, tether_id }) => all - @tethers.local_count(tether_id)
+  }
+
+  distinct_count(taken, @model.rules[rule].symmetry)
 }
 
 pub fn Simulation.shape_count(self, shape: Size) -> i128 {
@@ -66,7 +89,7 @@ pub fn Simulation.shape_count(self, shape: Size) -> i128 {
   claim if @shapes[shape].pieces is [piece] { found == piece.form.fresh_count(@mixture) }
   claim if pieces.is_connected(@model.shapes[shape].piece.form) { @shapes[shape].pieces is [_] }
 
-  @distinct_count(@shapes[shape], @model.shapes[shape].piece.symmetry)
+  distinct_count(@counts[@shapes[shape].term_id], @model.shapes[shape].piece.symmetry)
 }
 
 // How often the rule would fire in a unit of time, if its matches stayed as they are.
@@ -120,9 +143,20 @@ pub fn Simulation.fire_by(edit self, deadline: F64) -> Firing? {
   Upcoming { time, rule } = try @upcoming
   if time > deadline { return none }
 
-  molecules = @tally.draw(@left_sides[rule], @mixture, edit @rng)
+  left = @left_sides[rule]
+  molecules = if @shares[rule] is some(share) {
+    seconds = @tally.roots(left, piece: 1)
+    left.match_at(
+      @tethers.draw(share.tether_id, share.sort, seconds, @mixture, edit @rng),
+      @mixture,
+    )
+  } else {
+    @tally.draw(left, @mixture, edit @rng)
+  }
+
   changed = @model.rules[rule].fire(edit @mixture, molecules)
   @tally.update(@mixture, changed)
+  @tethers.update(@mixture, changed)
   @counts.clear()  // If counting again fails, the old counts mustn't be read.
   @plan_after(time)
   Firing { time, rule, molecules, changed }

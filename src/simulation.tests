@@ -19,7 +19,8 @@ fn follow_with_reference(edit run: Simulation, rules: [Sides], firings: Int) -> 
   loop {
     graph = run.mixture.molecules
     for at, sides in rules {
-      expect run.match_count(at) == reference.distinct_matches(sides.left, sides.right, graph)
+      expect run.match_count(at)
+        == reference.distinct_matches(sides.left, sides.right, graph, sides.locality)
     }
 
     for at, shape in run.model.shapes {
@@ -29,8 +30,9 @@ fn follow_with_reference(edit run: Simulation, rules: [Sides], firings: Int) -> 
 
     if fired.size == firings { return fired }
     firing = run.fire_by(F64.infinity()) else return fired
-    Sides { left, right } = rules[firing.rule]
+    Sides { left, right, locality } = rules[firing.rule]
     expect reference.is_match(left, graph, firing.molecules)
+    expect reference.is_of_sort(locality, left, graph, firing.molecules)
     expect run.mixture.molecules == reference.rewritten(graph, right, firing.molecules)
     fired.push(firing.rule)
   }
@@ -39,6 +41,13 @@ fn follow_with_reference(edit run: Simulation, rules: [Sides], firings: Int) -> 
 test "each firing rewrites a real match, and then every count equals a fresh one" (seed: u64) {
   var rng = random.new(seed)
   rules = generated.random_rules(edit rng)
+  var run = Simulation(generated.random_model(edit rng, rules), seed)
+  _ = follow_with_reference(edit run, rules, firings: 20)
+}
+
+test "a rule fires on a match of its sort, and then each sort's count is fresh" (seed: u64) {
+  var rng = random.new(seed)
+  rules = generated.tethered_rules(edit rng)
   var run = Simulation(generated.random_model(edit rng, rules), seed)
   _ = follow_with_reference(edit run, rules, firings: 20)
 }

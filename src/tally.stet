@@ -170,6 +170,49 @@ pub fn Tally.counts(self) -> List<i128>? {
   counts
 }
 
+// Where one of a pattern's pieces matches.
+pub fn Tally.roots(self, tracked: Tracked, piece: Size) -> read Set<Size> {
+  @census.roots[tracked.form_ids[piece]]
+}
+
+// Writes in the match of each piece at its root, and returns whether no two share a molecule.
+fn Tracked.fill(self, edit molecules: [Size], mixture: Mixture, root_of: fn(Size) -> Size) -> Bool {
+  proved require molecules.size == @whole.parts.size
+  claim if result { @whole.is_match(mixture, molecules) }
+
+  for at, piece in @pieces {
+    invariant every done in 0..at { @pieces[done].is_matched_in(mixture, molecules) }
+
+    found =
+      matching.match_at(piece.form, mixture, root_of(at)) else panic("the roots are up to date")
+    spec before = molecules
+    for part, molecule in found {
+      invariant every done in 0..part { molecules.get(piece.members[done]) == found[done] }
+      invariant every other: Size {
+        piece.members.has(other) or molecules.get(other) == before.get(other)
+      }
+
+      molecules[piece.members[part]] = molecule
+    }
+  }
+
+  if not molecules.all(molecule => molecules.count(other => other == molecule) == 1) {
+    return false
+  }
+
+  proof pieces.pieces_make_a_match(@pieces, @whole, mixture, molecules)
+  true
+}
+
+// Returns the match that has its pieces at these roots. There has to be one.
+pub fn Tracked.match_at(self, roots: [Size], mixture: Mixture) -> List<Size> {
+  claim @whole.is_match(mixture, result)
+
+  var molecules = List.filled(@whole.parts.size, Size(0))
+  if not @fill(edit molecules, mixture, piece => roots[piece]) { panic("the pieces don't clash") }
+  molecules
+}
+
 // Returns one match, each as likely as any other. The pattern's count has to be above 0, since this
 // draws a match for each piece until no two of them share a molecule.
 pub fn Tally.draw(self, tracked: Tracked, mixture: Mixture, edit rng: Rng) -> List<Size> {
@@ -177,26 +220,11 @@ pub fn Tally.draw(self, tracked: Tracked, mixture: Mixture, edit rng: Rng) -> Li
 
   var molecules = List.filled(tracked.whole.parts.size, Size(0))
   loop {
-    for at, piece in tracked.pieces {
-      invariant every done in 0..at { tracked.pieces[done].is_matched_in(mixture, molecules) }
+    is_match = tracked.fill(edit molecules, mixture, piece => {
+      roots = @roots(tracked, piece)
+      roots.key_at(rng.below(roots.size))
+    })
 
-      roots = @census.roots[tracked.form_ids[at]]
-      root = roots.key_at(rng.below(roots.size))
-      found = matching.match_at(piece.form, mixture, root) else panic("the census is up to date")
-      spec before = molecules
-      for part, molecule in found {
-        invariant every done in 0..part { molecules.get(piece.members[done]) == found[done] }
-        invariant every other: Size {
-          piece.members.has(other) or molecules.get(other) == before.get(other)
-        }
-
-        molecules[piece.members[part]] = molecule
-      }
-    }
-
-    if molecules.all(molecule => molecules.count(other => other == molecule) == 1) {
-      proof pieces.pieces_make_a_match(tracked.pieces, tracked.whole, mixture, molecules)
-      return molecules
-    }
+    if is_match { return molecules }
   }
 }
