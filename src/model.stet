@@ -1,6 +1,7 @@
 // Reads a model: its molecules, what there is at the start, its rules and the shapes to count.
 import scan { Scanner }
 import ./kinds { Kind }
+import ./locality { Locality, any_length }
 import ./mixture { Mixture }
 import ./notation { name_bytes, read_count, read_new_name, read_number, read_pattern }
 import ./pattern { Pattern }
@@ -75,7 +76,20 @@ fn Model.read_rule(edit self, edit input: Scanner) {
   }
 }
 
-// Reads a rate, and adds the rule that goes from `left` to `right` at that rate.
+fn read_max_bonds(edit input: Scanner) -> Int {
+  if not input.eat_keyword("within", name_bytes) { return any_length }
+
+  word = read_number(edit input)
+  match word.text.to_int() {
+    some(bonds) if bonds >= 1 => bonds
+    // A number that's too large for an Int rules out no path.
+    none if not word.text.is_empty() and word.text.bytes.all(byte => byte.is_digit()) => any_length
+    else => fail input.error_at(word.offset, "expected a whole number of bonds, 1 or more")
+  }
+}
+
+// Reads a rate, and adds the rule that goes from `left` to `right` at that rate. If a local rate
+// follows, that rule has the plain matches, and a second one has the local matches.
 fn Model.read_direction(
   edit self,
   edit input: Scanner,
@@ -84,11 +98,21 @@ fn Model.read_direction(
   right: Pattern,
 ) {
   rate = read_rate(edit input)
-  added = Rule(name.text, left, right, rate) catch e {
-    fail input.error_at(name.offset, "in rule {name.text}, {e.message}")
+  var added: List<(Text, Rate, Locality?)> = [(name.text, rate, none)]
+  if input.eat_keyword("local", name_bytes) {
+    local_rate = read_rate(edit input)
+    max_bonds = read_max_bonds(edit input)
+    added = [
+      (name.text, rate, Locality { sort: :plain, max_bonds }),
+      ("{name.text}.local", local_rate, Locality { sort: :local, max_bonds }),
+    ]
   }
 
-  @rules.push(added)
+  for (rule_name, rule_rate, locality) in added {
+    @rules.push(Rule(rule_name, left, right, rule_rate, locality) catch e {
+      fail input.error_at(name.offset, "in rule {name.text}, {e.message}")
+    })
+  }
 }
 
 fn only_piece(whole: Pattern) -> Piece? {

@@ -22,6 +22,56 @@ test "a reversible rule is two rules" {
   expect rules[1].left == samples.pattern_of("A(x[1]), B(x[1])")
 }
 
+const touching = "rule r: A(), B() <-> A(), B() @"
+
+test "each direction has its own local rate and limit" {
+  rules = model_of("{touching} 1e-4 local 10 within 4, 5 local 0").rules
+  expect rules.map(rule => (rule.name, F64(rule.rate), rule.locality)) == [
+    ("r", 1e-4, Locality { sort: :plain, max_bonds: 4 }),
+    ("r.local", 10.0, Locality { sort: :local, max_bonds: 4 }),
+    ("r.reverse", 5.0, Locality { sort: :plain, max_bonds: any_length }),
+    ("r.reverse.local", 0.0, Locality { sort: :local, max_bonds: any_length }),
+  ]
+}
+
+test "a limit may be as large as you like" {
+  rules = model_of("{touching} 1 local 2 within {"9".repeat(30)}, 1").rules
+  expect rules[0].locality?.max_bonds == any_length
+}
+
+test "a mistake in a local rate is pointed out" {
+  expect error_in("{touching} 1 local {each("-1", "nan", "within 2", "")}, 1")
+    == "2:41: expected a rate of 0 or more, such as 2.5 or 1e-3"
+  expect error_in("{touching} local 1, 1")
+    == "2:33: expected a rate of 0 or more, such as 2.5 or 1e-3"
+  expect error_in("{touching} 1, 1 within 2") == "2:38: expected molecule, start, rule or shape"
+  expect error_in("{touching} 1, 1 local 2 local 3")
+    == "2:46: expected molecule, start, rule or shape"
+}
+
+test "a bad limit is refused" {
+  limit = each("0", "-1", "1.5", "2.0", "1e3", "2x", "", "-{"9".repeat(30)}")
+  expect error_in("{touching} 1 local 2 within {limit}, 1")
+    == "2:50: expected a whole number of bonds, 1 or more"
+}
+
+test "a local rate needs two pieces, and a [_] doesn't join them" {
+  left = each("A()", "A(x[1]), B(x[1])", "A(), A(), B()")
+  expect error_in("rule r: {left} -> {left} @ 1 local 2")
+    == "2:6: in rule r, a local rate needs a left side of exactly two pieces"
+  expect error_in("rule r: A(x[_]), B(x[_]) -> A(x[.]), B(x[.]) @ 1 local 2") == "accepted"
+}
+
+test "local and within are still names" {
+  model = parse(
+    `molecule local(within{local, within}) start 2 local() shape within: local() `
+      + `rule local: local(within{local}), local() -> local(within{within}), local() @ 1 local 2 `
+      + "rule within: local() -> local() @ 1"
+  )
+
+  expect model.rules.map(rule => rule.name) == ["local", "local.local", "within"]
+}
+
 test "a bad number is refused" {
   expect error_in("rule r: A() -> A() @ {each("-1", "1e999", "nan", "inf", "2x", "")}")
     == "2:22: expected a rate of 0 or more, such as 2.5 or 1e-3"
