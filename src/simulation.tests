@@ -1,4 +1,5 @@
 import ./generated { Sides }
+import ./locality { Locality, any_length }
 import ./reference
 import ./samples { pattern_of }
 
@@ -102,6 +103,27 @@ test "counts stay fresh through 3,000 firings among chains and rings of 30 molec
   }
 
   expect fired.size == polymer_rules.size and seen.size == polymer_shapes.size
+}
+
+// Closing a ring or breaking a chain changes the sort of matches that are far from the firing.
+test "each sort's count stays fresh through 1,000 firings among chains and rings" {
+  set_time_limit(120s)
+  max_bonds = each(1, 3, any_length)
+  var source = `molecule A(x, y, s{u, p}) start 2 A() * 6 by x to y start 4 A(s{p})` + "\n"
+  var rules = List<Sides>()
+  for at, (left, right, rate) in polymer_rules {
+    sides = Sides { left: pattern_of(left), right: pattern_of(right) }
+    source.add("rule r{at}: {left} -> {right} @ {rate}\n")
+    if pieces.split(sides.left).size == 2 {
+      source.add("local {rate} within {max_bonds}\n")
+      rules.extend(Sort.all.map(sort => Sides { ..sides, locality: Locality { sort, max_bonds } }))
+    } else {
+      rules.push(sides)
+    }
+  }
+
+  var run = Simulation(model.parse(source), seed: 1)
+  expect Set.of(follow_with_reference(edit run, rules, firings: 1000)).size == rules.size
 }
 
 test "five molecules make ten pairs, and stop at two dimers" {
@@ -208,9 +230,35 @@ test "each distinct match fires in proportion to its rule's rate" {
   }
 }
 
-test "neither pauses nor shapes change a run" (seed: u64) {
+// The rule changes nothing. A chain of four has 3 neighboring pairs and 3 far ones, a chain of two
+// has 1 pair, and 14 pairs are in different assemblies.
+test "each match fires in proportion to the rate of its sort" {
+  var run = Simulation(
+    model.parse(
+      "molecule A(x, y) start 1 A() * 4 by x to y, A() * 2 by x to y, A() "
+        + "rule touch: A(), A() -> A(), A() @ 1 local 5 within 1"
+    ),
+    seed: 1,
+  )
+
+  var firings = Map<List<Size>, Int>()
+  while run.fire_by(1000.0) is some(firing) { firings.increment(firing.molecules.sorted()) }
+
+  expect firings.size == 21
+  for molecules, count in firings {
+    rate = if molecules is [0, 1] | [1, 2] | [2, 3] | [4, 5] { 5.0 } else { 1.0 }
+    expect is_likely(count, trials: F64(firings.values().sum()), chance: rate / 37.0)
+  }
+}
+
+test "neither pauses nor shapes change a run" (seed: u64, has_local_rates: Bool) {
   var rng = random.new(seed)
-  rules = generated.random_rules(edit rng)
+  rules = if has_local_rates {
+    generated.tethered_rules(edit rng)
+  } else {
+    generated.random_rules(edit rng)
+  }
+
   with_shapes = generated.random_model(edit rng, rules)
   var watched = Simulation(with_shapes, seed)
   var unwatched = Simulation(Model { ..with_shapes, shapes: [] }, seed)
