@@ -512,6 +512,23 @@ test "a new bond makes far molecules local, up to the limit" with scenarios {
   expect_output(nicker, "run m.rules --until 1000 --samples 1 --seed 1", expected)
 }
 
+// Returns each row of a story without its time.
+fn story_rows(source: Str, shape: Str) -> List<Text> {
+  var rows = List<Text>()
+  with_tool(() => {
+    write_file("m.rules", source)
+    told = run_command("story m.rules {shape} --until 1000 --seed 1")
+    rows = told.stdout.lines()[3..].map(line => line.words().list()[2..].join(" "))
+  })
+
+  rows
+}
+
+test "a story names a local step, and says which bond it needed" with scenarios {
+  expect story_rows(nicker, "cut")
+    == ["board - Enzyme#1.grip binds Track#7.dock", "nick.local 1 Track#7.mark becomes cut"]
+}
+
 const lamps = """
   molecule Head(tail)
   molecule Link(prev, next, make\{strong, weak}, lamp\{off, on})

@@ -16,6 +16,7 @@ pub type Rule {
   pub readonly rate: Rate,
   pub readonly locality: Locality?,  // If it's none, the rule takes matches of either sort.
   pub readonly left: Pattern,
+  pub readonly piece_parts: List<List<Size>>,  // With a locality, the parts in each left piece.
   right: ProofOnly<Pattern>,
   // How many matches of the left side are one and the same match of the rule.
   pub readonly symmetry: i128,
@@ -137,13 +138,19 @@ pub fn Rule.new(
   claim if succeeds { result.left == left and result.right == right }
 
   check_sides(left, right)
-  if locality is not none and pieces.split(left).size != 2 { fail RuleError.not_two_pieces }
+  var piece_parts = List<List<Size>>()
+  if locality is not none {
+    piece_parts = pieces.split(left).map(piece => piece.members)
+    if piece_parts.size != 2 { fail RuleError.not_two_pieces }
+  }
+
   symmetry = pieces.symmetry(overlay(left, right)) else fail RuleError.too_symmetric
   Rule {
     name,
     rate,
     locality,
     left,
+    piece_parts,
     right: proof_only(right),
     symmetry,
     actions: actions_between(left, right),

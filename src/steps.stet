@@ -1,6 +1,7 @@
 // Describes an event by the facts that it relied on, and the facts that it left in their place.
 import ./history { Event, Formation, History }
 import ./mixture { Place, Site }
+import ./paths
 import ./pattern { Pattern }
 import ./rule { Rule }
 
@@ -45,12 +46,23 @@ fn tested_slots(tested: Pattern, molecules: [Size]) -> List<Slot> {
   slots
 }
 
+// Returns the bonds of one path that made an event local, if it was. A site that never changed is
+// left out, since no step could supply its bond or take it away, and paths can be long.
+fn path_slots(history: History, fired: Rule, event: Size) -> List<Slot> {
+  span = paths.span_of(fired, history.events[event].molecules, :local) else return []
+  path = span.path(history.start, place => history.site_before(event, place).partner)
+    else panic("a local match has a path")
+
+  path.filter(bond => not history.revisions_of(bond.one).is_empty()).map(bond => :bond(bond.one))
+}
+
 // The last event also relies on the rest of the assembly that it completes.
 pub fn step_of(formation: Formation, rules: [Rule], event: Size) -> Step {
   history = formation.history
   fired = history.events[event]
   var slots = tested_slots(rules[fired.rule].left, fired.molecules)
   if event == history.events.size - 1 { slots += tested_slots(formation.form, formation.molecules) }
+  slots += path_slots(history, rules[fired.rule], event)
 
   // A rule needn't name the other end of a bond that it tests or breaks.
   other_ends = slots.filter_map(slot => {

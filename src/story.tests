@@ -243,3 +243,30 @@ test "a story has the step that freed a site without naming it" {
 
   expect story_of(source, seed: 1) == ["land", "lift", "mend", "renew"]
 }
+
+const nicker = """
+  molecule Enzyme(grip)
+  molecule Track(prev, next, dock, mark\{whole, cut})
+  start 1 Enzyme()
+  start 3 Track() * 5 by next to prev
+  rule board: Enzyme(grip[.]), Track(prev[.], dock[.]) <-> Enzyme(grip[1]), Track(prev[.], dock[1]) @ 1, 5
+  rule nick: Enzyme(), Track(mark\{whole}) -> Enzyme(), Track(mark\{cut}) @ 0 local 0.1 within 3
+  shape cut: Track(mark\{cut})
+  """
+
+test "a local step needs the bond that joined its pieces, and no earlier visit" {
+  expect story_of(nicker, u64(each(0..10))) == ["board", "nick.local"]
+}
+
+// The ends are five bonds apart until the bridge is built, and then they're one.
+test "a local step needs a path that's within its limit, though a longer one was always there" {
+  source = """
+    molecule T(prev, next, arm, mark\{whole, cut})
+    start 1 T() * 6 by next to prev
+    rule bridge: T(prev[.], arm[.]), T(next[.], arm[.]) -> T(prev[.], arm[1]), T(next[.], arm[1]) @ 1
+    rule nick: T(prev[.]), T(next[.], mark\{whole}) -> T(prev[.]), T(next[.], mark\{cut}) @ 0 local 1 within 4
+    shape cut: T(mark\{cut})
+    """
+
+  expect story_of(source, seed: 1) == ["bridge", "nick.local"]
+}
