@@ -200,6 +200,35 @@ fn Draft.shorten_locally(
   kept.filter(step => not removed.has(step))
 }
 
+// Makes each bond that's a step's cut one more slot, whose two facts are that it's gone and that
+// it's there. A change to that lasts as long as the same change to the site at its end.
+fn add_cut_moves(
+  story: [Step],
+  edit slots: List<Slot>,
+  edit moves: [List<Move>],
+  edit holds_at_start: List<Bool>,
+) {
+  cuts = Set.of(story.flat_map(step => step.cuts))
+  if cuts.is_empty() { return }
+
+  (first_slot, first_fact) = (slots.size, holds_at_start.size)
+  slots.extend(cuts.map(bond => Slot.bond(bond.one)))
+  holds_at_start.grow_by(2 * cuts.size, false)
+  for at, step in story {
+    uses = step.cuts.map(bond => (bond, 0, 0))
+      + step.broken_bonds().map(bond => (bond, 1, 0))
+      + step.new_bonds().map(bond => (bond, 0, 1))
+
+    for (bond, before, after) in uses {
+      cut = cuts.position(bond) else continue
+      gone = first_fact + 2 * cut
+      is_first_use = not holds_at_start[gone] and not holds_at_start[gone + 1]
+      if is_first_use { holds_at_start[gone + before] = true }
+      moves[at].push(Move { slot: first_slot + cut, before: gone + before, after: gone + after })
+    }
+  }
+}
+
 // `has_lasted(slot, maker, user)` says whether one step's change to a slot lasted until another
 // step, where both are positions in `story`.
 pub fn remove(
@@ -208,7 +237,7 @@ pub fn remove(
   replay_up_to: Size = longest_to_replay,
 ) -> List<Step> {
   var facts = Set<Fact>(), first_facts = Map<Slot, Size>()
-  moves = story.map(step => step.uses.map((slot, use) => {
+  var moves = story.map(step => step.uses.map((slot, use) => {
     before = number_of(use.before, edit facts)
     if not first_facts.has(slot) { first_facts[slot] = before }
     position = first_facts.position(slot) else panic("it was just added")
@@ -217,9 +246,11 @@ pub fn remove(
 
   var holds_at_start = List.filled(facts.size, false)
   for _, fact in first_facts { holds_at_start[fact] = true }
+  var slots = first_facts.keys()
+  add_cut_moves(story, edit slots, edit moves, edit holds_at_start)
 
   // Removing one detour can show up another.
-  var draft = Draft(first_facts.keys(), moves)
+  var draft = Draft(slots, moves)
   var kept = List.filled_by(story.size, step => step)
   loop {
     fewer = if kept.size <= replay_up_to {

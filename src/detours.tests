@@ -1,6 +1,7 @@
 import random
 import ./history { Event }
 import ./mixture { Place }
+import ./paths { Bond }
 import ./steps { Slot, Use }
 
 // Each change is a site of one molecule, with its state before and after.
@@ -142,4 +143,35 @@ test "removing a step that served a detour doesn't bring back what that step onl
   finish = step_with([(1, 0, 2), (2, 0, 0), (3, 1, 1)])
   story = [fetch_tool_while_shut, open_and_load, damage, repair, shut, finish]
   expect remove(story, always_lasts) == [open_and_load, shut, finish]
+}
+
+fn only_site(molecule: Size) -> Place { Place { molecule, site: 0 } }
+
+// Makes or breaks a bond between molecule 1 and another.
+fn bond_step(other: Size, binds: Bool) -> Step {
+  var step = step_with([])
+  for (place, partner) in [(only_site(1), only_site(other)), (only_site(other), only_site(1))] {
+    (free, bound) = (Fact.bond(place, none), Fact.bond(place, partner))
+    step.uses[:bond(place)] = if binds {
+      Use { before: free, after: bound }
+    } else {
+      Use { before: bound, after: free }
+    }
+  }
+
+  step
+}
+
+test "a release that keeps a step plain stays, unless the bond needn't have been made" {
+  replay_up_to: Size = each(0, 10)
+  (bind, release) = (bond_step(2, binds: true), bond_step(2, binds: false))
+  plain = Step { ..hop(0, 1), cuts: [Bond(only_site(1), only_site(2))] }
+  finish = hop(1, 2)
+  expect remove([release, plain, bind, finish], always_lasts, replay_up_to)
+    == [release, plain, finish]
+  expect remove([bind, release, plain], always_lasts, replay_up_to) == [plain]
+
+  // What the freed site does next is no part of that.
+  expect remove([release, bond_step(3, binds: true), plain], always_lasts, replay_up_to)
+    == [release, plain]
 }

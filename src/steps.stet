@@ -1,7 +1,7 @@
 // Describes an event by the facts that it relied on, and the facts that it left in their place.
 import ./history { Event, Formation, History }
 import ./mixture { Place, Site }
-import ./paths
+import ./paths { Bond }
 import ./pattern { Pattern }
 import ./rule { Rule }
 
@@ -14,7 +14,26 @@ pub type Fact = state(Place, Size) | bond(Place, Place?)
 // If the step only looked at the slot, the two facts are the same.
 pub data Use { before: Fact, after: Fact }
 
-pub data Step { event: Event, uses: Map<Slot, Use> }
+pub data Step {
+  event: Event,
+  uses: Map<Slot, Use>,
+  // Bonds that have to be gone for the step to be plain. Their sites may hold anything else.
+  cuts: List<Bond> = [],
+}
+
+// A bond's two ends both have the fact, so only the lesser returns it.
+fn Fact.as_bond(self) -> Bond? {
+  :bond(place, some(partner)) = self else return none
+  if place < partner { Bond(place, partner) } else { none }
+}
+
+pub fn Step.broken_bonds(self) -> List<Bond> {
+  @uses.filter_map((_, use) => if use.before == use.after { none } else { use.before.as_bond() })
+}
+
+pub fn Step.new_bonds(self) -> List<Bond> {
+  @uses.filter_map((_, use) => if use.before == use.after { none } else { use.after.as_bond() })
+}
 
 pub fn Slot.place(self) -> Place {
   match self {

@@ -5,6 +5,7 @@ import ./history { Formation }
 import ./kinds { Kind, SiteKind }
 import ./mixture { Mixture, Place }
 import ./model { Model }
+import ./paths { Bond }
 import ./steps { Slot, Step }
 
 const min_digits = 6
@@ -71,10 +72,11 @@ fn digits_to_tell_apart(times: [F64]) -> Int {
 
 fn step_table(story: [Step], model: Model, names: Names) -> Text {
   var rows: List<List<Text>> = [["step", "time", "rule", "needs", "changes"]]
-  var last_changed_by = Map<Slot, Int>()
+  var last_changed_by = Map<Slot, Int>(), last_released_by = Map<Bond, Int>()
   digits = digits_to_tell_apart(story.map(step => step.event.time))
   for at, step in story {
-    var needs = Set<Int>()
+    var needs = Set.of(step.cuts.filter_map(bond => last_released_by.get(bond)))
+    for bond in step.broken_bonds() { last_released_by[bond] = at + 1 }
     for slot, use in step.uses {
       if last_changed_by.get(slot) is some(earlier) { needs.add(earlier) }
       if use.before != use.after { last_changed_by[slot] = at + 1 }
