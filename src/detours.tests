@@ -11,7 +11,7 @@ fn step_with(changes: [(Size, Size, Size)]) -> Step {
     (Slot.state(place), Use { before: :state(place, before), after: :state(place, after) })
   })
 
-  Step { event: Event { time: 0.0, rule: 0, molecules: [0] }, uses }
+  Step { event_id: 0, event: Event { time: 0.0, rule: 0, molecules: [0] }, uses }
 }
 
 fn always_lasts(_slot: Slot, _maker: Int, _user: Int) -> Bool { true }

@@ -543,6 +543,11 @@ test "a release through a [_] makes far molecules plain" with scenarios {
   expect_output(lamps, "run m.rules --until 1000 --samples 1 --seed 1", expected)
 }
 
+test "a plain step's story has the release that parted its pieces" with scenarios {
+  expect story_rows(lamps, "lit")
+    == ["snap - Link#3.next releases Link#4.prev", "light 1 Link#4.lamp becomes on"]
+}
+
 const own_tracks = """
   molecule W(foot)
   molecule T(prev, next, dock\{fresh, used})

@@ -15,6 +15,7 @@ pub type Fact = state(Place, Size) | bond(Place, Place?)
 pub data Use { before: Fact, after: Fact }
 
 pub data Step {
+  event_id: Size,  // Its position in the history.
   event: Event,
   uses: Map<Slot, Use>,
   // Bonds that have to be gone for the step to be plain. Their sites may hold anything else.
@@ -96,5 +97,5 @@ pub fn step_of(formation: Formation, rules: [Rule], event: Size) -> Step {
     )
   })
 
-  Step { event: fired, uses }
+  Step { event_id: event, event: fired, uses }
 }

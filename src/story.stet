@@ -6,14 +6,23 @@
 //
 // Each event that's added has a change that lasted until the next kept event to use that slot. That
 // stays true as others are added, since they can only bring that next user nearer.
+//
+// A plain step could turn out local in a replay, through a bond whose release was left out. Then
+// that bond becomes one of the step's cuts, and the last event to release it is added.
 import ./detours
 import ./history { Formation, History }
+import ./mixture { Place }
+import ./paths { Bond }
+import ./replay { Replay }
 import ./rule { Rule }
 import ./steps { Slot, Step }
 import ./timeline { Timeline }
 
 // A kept event lacks a fact in this slot, which no other kept event uses from `since` until then.
 type Gap { event: Size, slot: Slot, since: Size, first_maker: Size, source_count: Size }
+
+// The cuts of each plain event that's been looked at. In the run, each was gone at the time.
+type Cuts = Map<Size, List<Bond>>
 
 type Selection {
   kept: Map<Size, Step> = Map(),
@@ -44,11 +53,16 @@ fn Selection.keep(edit self, event: Size, take step: Step, history: History) {
   @kept[event] = step
 }
 
+// Returns the event that follows the last kept one to use this slot before `event`, or else 0.
+fn Selection.unused_since(self, slot: Slot, event: Size) -> Size {
+  users = @users.get(slot) else return 0
+  at = users.partition_point(user => user < event)
+  if at == 0 { 0 } else { users[at - 1] + 1 }
+}
+
 // Returns none if the event would find what it needs in the slot.
 fn Selection.gap_at(edit self, slot: Slot, event: Size, history: History) -> Gap? {
-  users = @users[slot]
-  at = users.partition_point(user => user < event)
-  since = if at == 0 { 0 } else { users[at - 1] + 1 }
+  since = @unused_since(slot, event)
   needed = slot.fact_before(event, history)
   if slot.fact_before(since, history) == needed { return none }
 
@@ -57,24 +71,106 @@ fn Selection.gap_at(edit self, slot: Slot, event: Size, history: History) -> Gap
   Gap { event, slot, since, first_maker, source_count: changes.source_count(needed) }
 }
 
-// Returns the steps in the order that they happened.
-pub fn tell(formation: Formation, rules: [Rule]) -> List<Step> {
+// Keeps an event, and the earlier ones that provide the facts that are then lacking.
+fn Selection.keep_with_causes(edit self, event: Size, formation: Formation, rules: [Rule]) {
   history = formation.history
-  last = history.events.size - 1
-  var selection = Selection {}
-  selection.keep(last, steps.step_of(formation, rules, last), history)
-  while selection.gaps.pop(is_filled_before) is some(gap) {
-    is_still_open = selection.gap_at(gap.slot, gap.event, history) == gap
+  @keep(event, steps.step_of(formation, rules, event), history)
+  while @gaps.pop(is_filled_before) is some(gap) {
+    is_still_open = @gap_at(gap.slot, gap.event, history) == gap
     if not is_still_open { continue }
-    for event in selection.timelines[gap.slot].shortest_route(gap.since, gap.event) {
-      selection.keep(event, steps.step_of(formation, rules, event), history)
+    for cause in @timelines[gap.slot].shortest_route(gap.since, gap.event) {
+      @keep(cause, steps.step_of(formation, rules, cause), history)
+    }
+  }
+}
+
+// What a site is bound to just before this event, if only the kept events happen.
+fn Selection.partner_before(self, event: Size, place: Place, history: History) -> Place? {
+  history.site_before(@unused_since(:bond(place), event), place).partner
+}
+
+// Returns a bond that was gone at this plain event, of a path that would have made it local.
+fn cut_for(path: [Bond], event: Size, history: History) -> Bond {
+  path.first_where(bond => history.site_before(event, bond.one).partner != bond.other)
+    else panic("the event was plain")
+}
+
+// Keeps the releases of a plain event's cuts. If it has never been looked at, it first gets a cut
+// for each path that the kept events leave.
+fn Selection.keep_plain(
+  edit self,
+  event: Size,
+  edit cuts: Cuts,
+  formation: Formation,
+  rules: [Rule],
+) {
+  history = formation.history
+  fired = history.events[event]
+  span = paths.span_of(rules[fired.rule], fired.molecules, :plain) else return
+  is_new = not cuts.has(event)
+  edit bonds = cuts.get_or_insert(event, [])
+  loop {
+    if bonds.first_where(cut => @partner_before(event, cut.one, history) == cut.other)
+        is some(cut) {
+      slot = Slot.bond(cut.one)
+      changes = @timelines.get_or_insert_by(slot, () => Timeline(slot, history))
+      @keep_with_causes(changes.last_replacer(:bond(cut.one, cut.other), event), formation, rules)
+    } else if is_new
+        and span.path(history.start, place => @partner_before(event, place, history))
+          is some(path) {
+      bonds.push(cut_for(path, event, history))
+    } else {
+      return
+    }
+  }
+}
+
+// Returns a story in which each plain step finds its cuts gone.
+fn tell_with(edit cuts: Cuts, formation: Formation, rules: [Rule]) -> List<Step> {
+  history = formation.history
+  var selection = Selection {}, checked = 0
+  selection.keep_with_causes(history.events.size - 1, formation, rules)
+
+  // A release has causes of its own, which may be plain, or may make a cut bond again.
+  while checked < selection.kept.size {
+    checked = selection.kept.size
+    var at = 0
+    while at < selection.kept.size {
+      selection.keep_plain(selection.kept.key_at(at), edit cuts, formation, rules)
+      at += 1
     }
   }
 
   events = selection.kept.keys().sorted()
-  story = events.map(event => selection.kept[event])
+  story = events.map(event => Step { ..selection.kept[event], cuts: cuts.get(event) else [] })
   detours.remove(story, (slot, maker, user) => {
     changes = selection.timelines.get_or_insert_by(slot, () => Timeline(slot, history))
     changes.has_lasted(events[maker], events[user])
   })
+}
+
+// Replays a story, and gives another cut to each plain step that's local there. Returns whether
+// there was one.
+fn revise(edit cuts: Cuts, story: [Step], history: History, rules: [Rule]) -> Bool {
+  var bonds = Replay(history.start), is_revised = false
+  for step in story {
+    if paths.span_of(rules[step.event.rule], step.event.molecules, :plain) is some(span)
+        and bonds.path(span) is some(path) {
+      cuts[step.event_id].push(cut_for(path, step.event_id, history))
+      is_revised = true
+    }
+
+    bonds.advance(step)
+  }
+
+  is_revised
+}
+
+// Returns the steps in the order that they happened.
+pub fn tell(formation: Formation, rules: [Rule]) -> List<Step> {
+  var cuts = Cuts()
+  loop {
+    story = tell_with(edit cuts, formation, rules)
+    if cuts.is_empty() or not revise(edit cuts, story, formation.history, rules) { return story }
+  }
 }

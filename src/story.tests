@@ -1,5 +1,6 @@
 import random
 import ./generated { Sides }
+import ./locality { Locality, Sort }
 import ./reference
 import ./model
 import ./pieces
@@ -31,6 +32,13 @@ fn needs_of_first(story: [Step]) -> List<(Slot, history.Event)> {
       found.push((slot, later.event))
       if use.before != use.after { break }
     }
+
+    // A plain step needs a release until the same bond is made again.
+    :bond(place, some(partner)) = change.before else continue
+    for later in story[1..] {
+      if later.cuts.has(Bond(place, partner)) { found.push((slot, later.event)) }
+      if later.uses.get(slot)?.after == change.before { break }
+    }
   }
 
   found
@@ -49,12 +57,17 @@ fn all_lasted(story: [Step], run: History) -> Bool {
   }
 }
 
+fn can_fire(sides: Sides, graph: [mixture.Molecule], molecules: [Size]) -> Bool {
+  reference.is_match(sides.left, graph, molecules)
+    and reference.is_of_sort(sides.locality, sides.left, graph, molecules)
+}
+
 // Whether each step can fire in turn from the start, and the last one completes the assembly.
 fn forms_assembly(story: [Step], formation: Formation, rules: [Sides]) -> Bool {
   var graph = copy formation.history.start.molecules, was_formed = false
   for step in story {
     sides = rules[step.event.rule]
-    if not reference.is_match(sides.left, graph, step.event.molecules) { return false }
+    if not can_fire(sides, graph, step.event.molecules) { return false }
     was_formed = reference.is_match(formation.form, graph, formation.molecules)
     graph = reference.rewritten(graph, sides.right, step.event.molecules)
   }
@@ -62,9 +75,7 @@ fn forms_assembly(story: [Step], formation: Formation, rules: [Sides]) -> Bool {
   not was_formed and reference.is_match(formation.form, graph, formation.molecules)
 }
 
-test "a story's steps really happened and lasted, and they alone form the assembly" (seed: u64) {
-  var rng = random.new(seed)
-  rules = generated.random_rules(edit rng)
+fn expect_true_story(rules: [Sides], edit rng: random.Rng, seed: u64) {
   sample = generated.random_model(edit rng, rules)
   form = sample.shapes[rng.below(sample.shapes.size)].piece.form
   var run = Simulation(sample, seed)
@@ -78,12 +89,22 @@ test "a story's steps really happened and lasted, and they alone form the assemb
   expect all_lasted(story, formation.history)
 }
 
+test "a story's steps really happened and lasted, and they alone form the assembly" (seed: u64) {
+  var rng = random.new(seed)
+  expect_true_story(generated.random_rules(edit rng), edit rng, seed)
+}
+
+test "with local rates, each step is also of its sort when the story is replayed" (seed: u64) {
+  var rng = random.new(seed)
+  expect_true_story(generated.tethered_rules(edit rng), edit rng, seed)
+}
+
 // Leaves out one step, and the later ones that then have no match.
 fn without_step(story: [Step], skipped: Int, formation: Formation, rules: [Sides]) -> List<Step> {
   var graph = copy formation.history.start.molecules, kept = List<Step>()
   for at, step in story {
     sides = rules[step.event.rule]
-    if at == skipped or not reference.is_match(sides.left, graph, step.event.molecules) { continue }
+    if at == skipped or not can_fire(sides, graph, step.event.molecules) { continue }
     graph = reference.rewritten(graph, sides.right, step.event.molecules)
     kept.push(step)
   }
@@ -269,4 +290,47 @@ test "a local step needs a path that's within its limit, though a longer one was
     """
 
   expect story_of(source, seed: 1) == ["bridge", "nick.local"]
+}
+
+// Links join, part and pass a signal on, with a rate for each sort. They start in chains and a
+// ring, so a signal is often plain only because of a release.
+fn signal_model(edit rng: random.Rng) -> (model.Model, List<Sides>) {
+  var source =
+    `molecule A(x, y, s{u, p}) start 1 A(s{p}), A(x[1], y[1]) * 4 by x to y, A() * 4 by x to y`
+  var rules = List<Sides>()
+  for at, (left, right) in [
+    ("A(x[1]), A(y[1])", "A(x[.]), A(y[.])"),
+    (`A(s{p})`, `A(s{u})`),
+    ("A(x[.]), A(y[.])", "A(x[1]), A(y[1])"),
+    (`A(s{p}), A(s{u})`, `A(s{p}), A(s{p})`),
+  ] {
+    sides = Sides { left: samples.pattern_of(left), right: samples.pattern_of(right) }
+    source.add(" rule r{at}: {left} -> {right} @ {0.1 + rng.float()}")
+    if at < 2 {
+      rules.push(sides)
+      continue
+    }
+
+    max_bonds = generated.random_limit(edit rng)
+    source.add(" local {rng.below(2)} within {max_bonds}")
+    rules.extend(Sort.all.map(sort => Sides { ..sides, locality: Locality { sort, max_bonds } }))
+  }
+
+  (model.parse(source + ` shape lit: A(s{p}) * 3 by x to y`), rules)
+}
+
+test "among links that join and part, a story's steps are of their sorts, and lasted" (seed: u64) {
+  var rng = random.new(seed)
+  (sample, rules) = signal_model(edit rng)
+  var run = Simulation(sample, seed)
+  formation = history.run_until_formed(
+    edit run,
+    sample.shapes[0].piece.form,
+    after: rng.float() * 3.0,
+    until: 5.0,
+  ) else return
+
+  story = tell(formation, sample.rules)
+  expect forms_assembly(story, formation, rules)
+  expect all_lasted(story, formation.history)
 }

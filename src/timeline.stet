@@ -56,6 +56,12 @@ pub fn Timeline.first_maker(self, fact: Fact, since: Size) -> Size {
   @maker_of(periods[periods.partition_point(period => @periods[period].start <= since)])
 }
 
+// Returns the last event before `user` to replace this fact. It has to have been replaced by then.
+pub fn Timeline.last_replacer(self, fact: Fact, user: Size) -> Size {
+  fact_id = @facts.position(fact) else panic("the slot held it")
+  @maker_of((@last_period_of(fact_id, up_to: @period_before(user)) else panic("it came first")) + 1)
+}
+
 // Returns how many different facts this one ever replaced. There has to be one.
 pub fn Timeline.source_count(self, fact: Fact) -> Size { @facts[fact].sources.size }
 
