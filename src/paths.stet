@@ -10,6 +10,12 @@ pub fn Bond.new(one: Place, other: Place) -> Bond {
   if one < other { Bond { one, other } } else { Bond { one: other, other: one } }
 }
 
+pub fn Bond.ends(self) -> [Place; 2] { [@one, @other] }
+
+pub fn Bond.across_from(self, molecule: Size) -> Size {
+  if @one.molecule == molecule { @other.molecule } else { @one.molecule }
+}
+
 // The molecules of a match's two pieces, and how many bonds a path between them may have.
 pub data Span { from: List<Size>, to: List<Size>, max_bonds: Int }
 
@@ -25,11 +31,11 @@ pub fn span_of(fired: Rule, molecules: [Size], sort: Sort) -> Span? {
 }
 
 // How a search reached a molecule: by this many bonds, of which this was the last.
-data Arrival { bonds: Int, last: Bond? }
+pub data Arrival { bonds: Int, last: Bond? }
 
 // A breadth-first search, which stops early if it reaches one of `goals`. The mixture only says
 // which sites there are, and `partner_of` gives their bonds.
-fn search(
+pub fn search(
   from: [Size],
   goals: [Size],
   max_bonds: Int,
@@ -58,7 +64,7 @@ pub fn Span.path(self, mixture: Mixture, partner_of: fn(Place) -> Place?) -> Lis
   var molecule = try @to.first_where(goal => reached.has(goal)), path = List<Bond>()
   while reached[molecule].last is some(bond) {
     path.push(bond)
-    molecule = if bond.one.molecule == molecule { bond.other.molecule } else { bond.one.molecule }
+    molecule = bond.across_from(molecule)
   }
 
   path

@@ -166,11 +166,28 @@ fn revise(edit cuts: Cuts, story: [Step], history: History, rules: [Rule]) -> Bo
   is_revised
 }
 
+// Gives each plain step all the releases that it needs, including those that the story has anyway.
+fn with_all_cuts(take story: List<Step>, history: History, rules: [Rule]) -> List<Step> {
+  var bonds = Replay(history.start)
+  for edit step in story {
+    if paths.span_of(rules[step.event.rule], step.event.molecules, :plain) is some(span) {
+      step.cuts = bonds.all_cuts(step, span)
+    }
+
+    bonds.advance(step)
+  }
+
+  story
+}
+
 // Returns the steps in the order that they happened.
 pub fn tell(formation: Formation, rules: [Rule]) -> List<Step> {
   var cuts = Cuts()
   loop {
     story = tell_with(edit cuts, formation, rules)
-    if cuts.is_empty() or not revise(edit cuts, story, formation.history, rules) { return story }
+    if cuts.is_empty() { return story }
+    if not revise(edit cuts, story, formation.history, rules) {
+      return with_all_cuts(story, formation.history, rules)
+    }
   }
 }

@@ -155,3 +155,69 @@ expect digits_to_tell_apart([1.0, 1.0 + F64.epsilon()]) == 17
 // The first two differ at six digits and at eight, but not at the seven that the others need.
 expect digits_to_tell_apart([1.0000049, 1.0000051]) == 6
 expect digits_to_tell_apart([1.0000049, 1.0000051, 2.0, 2.000001]) == 8
+
+// A head on a chain of links, each of which has a name. The head can only light the last link's
+// lamp once no path joins them, and it has to be at a given stage by then.
+fn lamp_rows(start: Str, rules: Str, stage: Str, seed: u64) -> List<Text> {
+  sample = model.parse("""
+    molecule Head(x, y, stage\{zero, one, two, three})
+    molecule Link(x, y, name\{a, b, c}, lamp\{off, on})
+    start 1 {start}
+    {rules}
+    rule light: Head(stage\{{stage}}), Link(name\{c}, lamp\{off})
+             -> Head(stage\{{stage}}), Link(name\{c}, lamp\{on}) @ 0.01 local 0
+    shape lit: Link(lamp\{on})
+    """)
+
+  var run = Simulation(sample, seed)
+  formation = history.run_until_formed(edit run, sample.shapes[0].piece.form, 0.0, until: 1e6)
+    else panic("the shape forms")
+
+  printed = describe("lit", formation, tell(formation, sample.rules), sample)
+  printed.lines()[3..].map(line => line.words().list()[2..4].join(" "))
+}
+
+// A rule that changes one link, and moves the head on from one stage to the next.
+fn staged(name: Str, before: Str, after: Str, from: Str, to: Str) -> Text {
+  "rule {name}: Head(stage\{{from}}), {before} -> Head(stage\{{to}}), {after} @ 1\n"
+}
+
+const chain = `Head(x[1]), Link(y[1], x[2]), Link(name{b}, y[2], x[3]), Link(name{c}, y[3])`
+
+const ring =
+  `Head(x[1], y[4]), Link(y[1], x[2]), Link(name{b}, y[2], x[3]), Link(name{c}, y[3], x[4])`
+
+const snap_a = `rule snap: Link(name{a}, x[_]) -> Link(name{a}, x[.]) @ 1 `
+
+test "a plain step needs a release for each path" {
+  rules = snap_a + `rule snap2: Link(name{c}, x[_]) -> Link(name{c}, x[.]) @ 1`
+  rows = lamp_rows(ring, rules, "zero", u64(each(0..5)))
+  expect rows.sorted() == ["light 1,2", "snap -", "snap2 -"]
+}
+
+test "a plain step needs a release that the story has anyway" {
+  rules = snap_a + staged("arm", `Link(name{a}, x[.])`, `Link(name{a}, x[.])`, "zero", "one")
+  expect lamp_rows(chain, rules, "one", seed: 1) == ["snap -", "arm 1", "light 1,2"]
+}
+
+test "a plain step needs the release, and not what the freed site did next" {
+  rules = snap_a
+    + staged("cap", `Link(name{a}, x[.], lamp[.])`, `Link(name{a}, x[1], lamp[1])`, "zero", "one")
+    + staged("uncap", `Link(lamp[_])`, `Link(lamp[.])`, "one", "two")
+  expect lamp_rows(chain, rules, "two", seed: 1) == ["snap -", "cap 1", "uncap 2", "light 1,3"]
+}
+
+test "of two releases on one path, a plain step needs one" {
+  rules = snap_a
+    + `rule snap2: Link(name{b}, x[_], y[.]) -> Link(name{b}, x[.], y[.]) @ 1 `
+    + staged("arm", `Link(name{b}, x[.])`, `Link(name{b}, x[.])`, "zero", "one")
+  expect lamp_rows(chain, rules, "one", seed: 1) == ["snap -", "snap2 1", "arm 2", "light 2,3"]
+}
+
+test "a plain step needs the release of a bond that the story made, and no other" {
+  apart = `Head(y[2]), Link(y[2]), Link(name{c})`
+  rules = `rule dock: Head(x[.], stage{zero}), Link(name{c}, x[.]) -> Head(x[1], stage{one}), Link(name{c}, x[1]) @ 1 `
+    + `rule drop: Head(y[_], stage{one}) -> Head(y[.], stage{two}) @ 1 `
+    + `rule leave: Head(x[_], stage{two}) -> Head(x[.], stage{two}) @ 1`
+  expect lamp_rows(apart, rules, "two", seed: 1) == ["dock -", "drop 1", "leave 1,2", "light 2,3"]
+}
