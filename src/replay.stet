@@ -1,6 +1,7 @@
 // Follows the bonds as a story is replayed alone, to find the releases that keep a step plain.
 import ./mixture { Mixture, Place }
 import ./paths { Bond, Span }
+import ./rule { Rule }
 import ./steps { Step }
 
 pub type Replay {
@@ -10,13 +11,11 @@ pub type Replay {
   last_lost: Map<Place, Bond> = Map(),
 }
 
-pub fn Replay.new(start: Mixture) -> Replay { Replay { start } }
-
 fn Replay.partner(self, place: Place) -> Place? {
   if @partners.get(place) is some(partner) { partner } else { @start.site(place).partner }
 }
 
-pub fn Replay.advance(edit self, step: Step) {
+fn Replay.advance(edit self, step: Step) {
   for _, use in step.uses {
     if use.after is :bond(place, partner) and use.before != use.after { @partners[place] = partner }
   }
@@ -29,6 +28,25 @@ pub fn Replay.advance(edit self, step: Step) {
   }
 }
 
+// Visits each plain step of a direction with a local rate, with the bonds as they are before it.
+pub fn each_plain_step(
+  story: [Step],
+  start: Mixture,
+  rules: [Rule],
+  visit: fn(Step, Span, Replay),
+) {
+  if rules.all(fired => fired.locality is none) { return }
+
+  var bonds = Replay { start }
+  for step in story {
+    if paths.span_of(rules[step.event.rule], step.event.molecules, :plain) is some(span) {
+      visit(step, span, bonds)
+    }
+
+    bonds.advance(step)
+  }
+}
+
 pub fn Replay.path(self, span: Span) -> List<Bond>? { span.path(@start, place => @partner(place)) }
 
 // Returns the last event so far to release this bond.
@@ -37,7 +55,19 @@ pub fn Replay.release_of(self, bond: Bond) -> Size? { (try @lost.get(bond.one.mo
 // A step that tests a site already needs whatever last changed it.
 fn is_tested(bond: Bond, step: Step) -> Bool { bond.ends().any(end => step.uses.has(:bond(end))) }
 
-// Returns each released bond that would, by itself, make this plain step local.
+// A site's last release stands for its earlier ones, which it can't happen without.
+fn Replay.latest_only(self, released: [Bond]) -> List<Bond> {
+  in_order = released.sorted_by(bond => @release_of(bond) else panic("it was released"))
+  var sites = Set<Place>(), latest = List<Bond>()
+  for bond in reverse in_order {
+    if not bond.ends().any(end => sites.has(end)) { latest.push(bond) }
+    sites.extend(bond.ends())
+  }
+
+  latest
+}
+
+// Returns the released bonds that would each be enough to make this plain step local.
 pub fn Replay.sole_cuts(self, step: Step, span: Span) -> List<Bond> {
   var sides = [span.from, span.to].map(
     from => paths.search(from, [], span.max_bonds - 1, @start, place => @partner(place))
@@ -53,7 +83,7 @@ pub fn Replay.sole_cuts(self, step: Step, span: Span) -> List<Bond> {
     }
   }
 
-  found
+  @latest_only(found)
 }
 
 // Returns the bond that a site last lost, if it could be put back as it was.
@@ -79,14 +109,5 @@ pub fn Replay.all_cuts(self, step: Step, span: Span) -> List<Bond> {
     cuts.add(path.first_where(bond => @partner(bond.one) is none) else panic("the step is plain"))
   }
 
-  // A site's last release stands for its earlier ones, which it can't happen without.
-  var sites = Set<Place>()
-  cuts.keys()
-    .sorted_by(bond => @release_of(bond) else panic("it was released"))
-    .reversed()
-    .filter(bond => {
-      is_last = not bond.ends().any(end => sites.has(end))
-      sites.extend(bond.ends())
-      is_last
-    })
+  @latest_only(cuts.keys())
 }

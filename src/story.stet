@@ -9,20 +9,17 @@
 //
 // A plain step could turn out local in a replay, through a bond whose release was left out. Then
 // that bond becomes one of the step's cuts, and the last event to release it is added.
+import ./cuts { Cuts }
 import ./detours
 import ./history { Formation, History }
 import ./mixture { Place }
-import ./paths { Bond }
-import ./replay { Replay }
+import ./paths
 import ./rule { Rule }
 import ./steps { Slot, Step }
 import ./timeline { Timeline }
 
 // A kept event lacks a fact in this slot, which no other kept event uses from `since` until then.
 type Gap { event: Size, slot: Slot, since: Size, first_maker: Size, source_count: Size }
-
-// The cuts of each plain event that's been looked at. In the run, each was gone at the time.
-type Cuts = Map<Size, List<Bond>>
 
 type Selection {
   kept: Map<Size, Step> = Map(),
@@ -89,44 +86,36 @@ fn Selection.partner_before(self, event: Size, place: Place, history: History) -
   history.site_before(@unused_since(:bond(place), event), place).partner
 }
 
-// Returns a bond that was gone at this plain event, of a path that would have made it local.
-fn cut_for(path: [Bond], event: Size, history: History) -> Bond {
-  path.first_where(bond => history.site_before(event, bond.one).partner != bond.other)
-    else panic("the event was plain")
-}
-
-// Keeps the releases of a plain event's cuts. If it has never been looked at, it first gets a cut
-// for each path that the kept events leave.
+// Keeps the releases of a plain event's cuts, and cuts each path that the kept events still leave.
+// For an event that was in the last story, a replay has said which cuts it needs without detours.
 fn Selection.keep_plain(
   edit self,
   event: Size,
-  edit cuts: Cuts,
+  edit chosen: Cuts,
   formation: Formation,
   rules: [Rule],
 ) {
   history = formation.history
   fired = history.events[event]
   span = paths.span_of(rules[fired.rule], fired.molecules, :plain) else return
-  is_new = not cuts.has(event)
-  edit bonds = cuts.get_or_insert(event, [])
   loop {
-    if bonds.first_where(cut => @partner_before(event, cut.one, history) == cut.other)
-        is some(cut) {
+    unreleased =
+      chosen.of(event).first_where(cut => @partner_before(event, cut.one, history) == cut.other)
+    if unreleased is some(cut) {
       slot = Slot.bond(cut.one)
       changes = @timelines.get_or_insert_by(slot, () => Timeline(slot, history))
       @keep_with_causes(changes.last_replacer(:bond(cut.one, cut.other), event), formation, rules)
-    } else if is_new
-        and span.path(history.start, place => @partner_before(event, place, history))
-          is some(path) {
-      bonds.push(cut_for(path, event, history))
-    } else {
-      return
+      continue
     }
+
+    if chosen.replayed.has(event) { return }
+    path = span.path(history.start, place => @partner_before(event, place, history)) else return
+    chosen.add(event, path, history)
   }
 }
 
 // Returns a story in which each plain step finds its cuts gone.
-fn tell_with(edit cuts: Cuts, formation: Formation, rules: [Rule]) -> List<Step> {
+fn tell_with(edit chosen: Cuts, formation: Formation, rules: [Rule]) -> List<Step> {
   history = formation.history
   var selection = Selection {}, checked = 0
   selection.keep_with_causes(history.events.size - 1, formation, rules)
@@ -136,58 +125,26 @@ fn tell_with(edit cuts: Cuts, formation: Formation, rules: [Rule]) -> List<Step>
     checked = selection.kept.size
     var at = 0
     while at < selection.kept.size {
-      selection.keep_plain(selection.kept.key_at(at), edit cuts, formation, rules)
+      selection.keep_plain(selection.kept.key_at(at), edit chosen, formation, rules)
       at += 1
     }
   }
 
   events = selection.kept.keys().sorted()
-  story = events.map(event => Step { ..selection.kept[event], cuts: cuts.get(event) else [] })
+  story = events.map(event => Step { ..selection.kept[event], cuts: chosen.of(event) })
   detours.remove(story, (slot, maker, user) => {
     changes = selection.timelines.get_or_insert_by(slot, () => Timeline(slot, history))
     changes.has_lasted(events[maker], events[user])
   })
 }
 
-// Replays a story, and gives another cut to each plain step that's local there. Returns whether
-// there was one.
-fn revise(edit cuts: Cuts, story: [Step], history: History, rules: [Rule]) -> Bool {
-  var bonds = Replay(history.start), is_revised = false
-  for step in story {
-    if paths.span_of(rules[step.event.rule], step.event.molecules, :plain) is some(span)
-        and bonds.path(span) is some(path) {
-      cuts[step.event_id].push(cut_for(path, step.event_id, history))
-      is_revised = true
-    }
-
-    bonds.advance(step)
-  }
-
-  is_revised
-}
-
-// Gives each plain step all the releases that it needs, including those that the story has anyway.
-fn with_all_cuts(take story: List<Step>, history: History, rules: [Rule]) -> List<Step> {
-  var bonds = Replay(history.start)
-  for edit step in story {
-    if paths.span_of(rules[step.event.rule], step.event.molecules, :plain) is some(span) {
-      step.cuts = bonds.all_cuts(step, span)
-    }
-
-    bonds.advance(step)
-  }
-
-  story
-}
-
 // Returns the steps in the order that they happened.
 pub fn tell(formation: Formation, rules: [Rule]) -> List<Step> {
-  var cuts = Cuts()
+  var chosen = Cuts()
   loop {
-    story = tell_with(edit cuts, formation, rules)
-    if cuts.is_empty() { return story }
-    if not revise(edit cuts, story, formation.history, rules) {
-      return with_all_cuts(story, formation.history, rules)
+    story = tell_with(edit chosen, formation, rules)
+    if not chosen.revise(story, formation.history, rules) {
+      return cuts.completed(story, formation.history, rules)
     }
   }
 }

@@ -1,6 +1,7 @@
 import random
 import ./generated { Sides }
 import ./locality { Locality, Sort }
+import ./paths { Bond }
 import ./reference
 import ./model
 import ./pieces
@@ -319,18 +320,51 @@ fn signal_model(edit rng: random.Rng) -> (model.Model, List<Sides>) {
   (model.parse(source + ` shape lit: A(s{p}) * 3 by x to y`), rules)
 }
 
-test "among links that join and part, a story's steps are of their sorts, and lasted" (seed: u64) {
+fn signal_run(seed: u64) -> (Formation, model.Model, List<Sides>)? {
   var rng = random.new(seed)
   (sample, rules) = signal_model(edit rng)
   var run = Simulation(sample, seed)
-  formation = history.run_until_formed(
-    edit run,
-    sample.shapes[0].piece.form,
-    after: rng.float() * 3.0,
-    until: 5.0,
-  ) else return
+  form = sample.shapes[0].piece.form
+  (
+    try history.run_until_formed(edit run, form, after: rng.float() * 3.0, until: 5.0),
+    sample,
+    rules,
+  )
+}
 
+test "among links that join and part, a story's steps are of their sorts, and lasted" (seed: u64) {
+  (formation, sample, rules) = signal_run(seed) else return
   story = tell(formation, sample.rules)
   expect forms_assembly(story, formation, rules)
   expect all_lasted(story, formation.history)
+}
+
+// Whether a local step still finds the path that the story chose for it. Another might do as well.
+fn keeps_paths(story: [Step], formation: Formation, rules: [Sides]) -> Bool {
+  var graph = copy formation.history.start.molecules
+  for step in story {
+    is_as_needed = step.uses.all((slot, use) => {
+      slot.fact_of(graph[slot.place().molecule].sites[slot.place().site]) == use.before
+    })
+
+    if not is_as_needed { return false }
+    graph = reference.rewritten(graph, rules[step.event.rule].right, step.event.molecules)
+  }
+
+  true
+}
+
+// In seeds 494 and 3098, a release that was added early on is made needless by later ones.
+test "a story has no release that its plain steps could do without" {
+  set_time_limit(120s)
+  seed = u64(each(List.filled_by(300, at => at) + [494, 3098]))
+  (formation, sample, rules) = signal_run(seed) else return
+  story = tell(formation, sample.rules)
+  for skipped in 0..story.size - 1 {
+    shorter = without_step(story, skipped, formation, rules)
+    expect shorter.last() != story.last()
+      or not forms_assembly(shorter, formation, rules)
+      or not keeps_paths(shorter, formation, rules)
+      or not all_lasted(without_unneeded_steps(shorter), formation.history)
+  }
 }
