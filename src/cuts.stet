@@ -42,7 +42,7 @@ pub fn Cuts.revise(edit self, story: [Step], history: History, rules: [Rule]) ->
     needed = bonds.sole_cuts(step, span).filter(bond => was_gone(bond, event, history))
     edit own = @by_event.get_or_insert(event, [])
     own.retain(cut => {
-      needed.has(cut) or bonds.release_of(cut) is none or not @dropped.add((event, cut))
+      needed.has(cut) or not bonds.has_released(cut) or not @dropped.add((event, cut))
     })
 
     for cut in needed { own.push_unique(cut) }

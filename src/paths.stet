@@ -12,8 +12,9 @@ pub fn Bond.new(one: Place, other: Place) -> Bond {
 
 pub fn Bond.ends(self) -> [Place; 2] { [@one, @other] }
 
-pub fn Bond.across_from(self, molecule: Size) -> Size {
-  if @one.molecule == molecule { @other.molecule } else { @one.molecule }
+// The end that's on this molecule comes first.
+pub fn Bond.ends_from(self, molecule: Size) -> (Place, Place) {
+  if @one.molecule == molecule { (@one, @other) } else { (@other, @one) }
 }
 
 // The molecules of a match's two pieces, and how many bonds a path between them may have.
@@ -64,7 +65,7 @@ pub fn Span.path(self, mixture: Mixture, partner_of: fn(Place) -> Place?) -> Lis
   var molecule = try @to.first_where(goal => reached.has(goal)), path = List<Bond>()
   while reached[molecule].last is some(bond) {
     path.push(bond)
-    molecule = bond.across_from(molecule)
+    molecule = bond.ends_from(molecule).1.molecule
   }
 
   path

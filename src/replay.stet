@@ -8,7 +8,6 @@ pub type Replay {
   start: read Mixture,
   partners: Map<Place, Place?> = Map(),      // For the sites whose bonds have changed.
   lost: Map<Size, Map<Bond, Size>> = Map(),  // Each molecule's old bonds, and their last releases.
-  last_lost: Map<Place, Bond> = Map(),
 }
 
 fn Replay.partner(self, place: Place) -> Place? {
@@ -23,7 +22,6 @@ fn Replay.advance(edit self, step: Step) {
   for bond in step.broken_bonds() {
     for end in bond.ends() {
       @lost.get_or_insert(end.molecule, Map())[bond] = step.event_id
-      @last_lost[end] = bond
     }
   }
 }
@@ -49,15 +47,19 @@ pub fn each_plain_step(
 
 pub fn Replay.path(self, span: Span) -> List<Bond>? { span.path(@start, place => @partner(place)) }
 
-// Returns the last event so far to release this bond.
-pub fn Replay.release_of(self, bond: Bond) -> Size? { (try @lost.get(bond.one.molecule)).get(bond) }
+pub fn Replay.has_released(self, bond: Bond) -> Bool {
+  @lost.get(bond.one.molecule) is some(lost) and lost.has(bond)
+}
+
+// Returns the last event so far to release this bond. There has to be one.
+fn Replay.release_of(self, bond: Bond) -> Size { @lost[bond.one.molecule][bond] }
 
 // A step that tests a site already needs whatever last changed it.
 fn is_tested(bond: Bond, step: Step) -> Bool { bond.ends().any(end => step.uses.has(:bond(end))) }
 
 // A site's last release stands for its earlier ones, which it can't happen without.
 fn Replay.latest_only(self, released: [Bond]) -> List<Bond> {
-  in_order = released.sorted_by(bond => @release_of(bond) else panic("it was released"))
+  in_order = released.sorted_by(bond => @release_of(bond))
   var sites = Set<Place>(), latest = List<Bond>()
   for bond in reverse in_order {
     if not bond.ends().any(end => sites.has(end)) { latest.push(bond) }
@@ -78,7 +80,7 @@ pub fn Replay.sole_cuts(self, step: Step, span: Span) -> List<Bond> {
   var found = List<Bond>()
   for molecule, near in sides[0] {
     for bond, _ in @lost.get(molecule) else continue {
-      far = sides[1].get(bond.across_from(molecule)) else continue
+      far = sides[1].get(bond.ends_from(molecule).1.molecule) else continue
       if near.bonds + far.bonds < span.max_bonds and not is_tested(bond, step) { found.push(bond) }
     }
   }
@@ -86,28 +88,67 @@ pub fn Replay.sole_cuts(self, step: Step, span: Span) -> List<Bond> {
   @latest_only(found)
 }
 
-// Returns the bond that a site last lost, if it could be put back as it was.
-fn Replay.restorable(self, place: Place) -> Bond? {
-  bond = try @last_lost.get(place)
-  is_vacant = bond.ends().all(end => @partner(end) is none and @last_lost[end] == bond)
-  if is_vacant { bond } else { none }
+// Whether this released bond has to be gone, given that these are.
+fn Replay.is_implied(self, bond: Bond, cuts: [Bond]) -> Bool {
+  cuts.any(cut => {
+    cut.ends().any(end => bond.ends().has(end)) and @release_of(cut) >= @release_of(bond)
+  })
+}
+
+// The end of a path that may use released bonds, and the first of those that it used.
+type Trail { molecule: Size, entry: Size? = none, length: Int = 0, released: Bond? = none }
+
+// Returns a released bond of a path that these cuts would leave, if all other released bonds were
+// put back. A site holds one bond, so a path can't leave a molecule where it came in.
+fn Replay.missing_cut(self, step: Step, span: Span, cuts: [Bond]) -> Bond? {
+  var trails = span.from.map(molecule => Trail { molecule }), entries = Set<Place>(), at = 0
+  while trails.get(at) is some(trail) and trail.length < span.max_bonds {
+    molecule = trail.molecule
+    var exits = List<(Bond, Bond?)>()
+    for site in 0..@start.molecules[molecule].sites.size {
+      place = Place { molecule, site }
+      if @partner(place) is some(partner) { exits.push((Bond(place, partner), none)) }
+    }
+
+    if @lost.get(molecule) is some(lost) {
+      for bond in reverse lost.keys() {
+        is_open = @partner(bond.one) != bond.other and not is_tested(bond, step)
+        if is_open and not @is_implied(bond, cuts) { exits.push((bond, bond)) }
+      }
+    }
+
+    for (bond, released) in exits {
+      (near, far) = bond.ends_from(molecule)
+      if near.site == trail.entry or span.from.has(far.molecule) or not entries.add(far) {
+        continue
+      }
+
+      first = trail.released else released
+      if span.to.has(far.molecule) { return first else panic("the step is plain") }
+      trails.push(Trail {
+        molecule: far.molecule,
+        entry: far.site,
+        length: trail.length + 1,
+        released: first,
+      })
+    }
+
+    at += 1
+  }
+
+  none
 }
 
 // Returns the bonds whose releases this plain step needs, which include those of its own cuts.
 pub fn Replay.all_cuts(self, step: Step, span: Span) -> List<Bond> {
-  var cuts = Set.of(step.cuts.filter(bond => @release_of(bond) is not none))
-  cuts.extend(@sole_cuts(step, span))
+  var cuts = step.cuts.filter(bond => @has_released(bond)) + @sole_cuts(step, span)
 
   // A path that's broken in several places needs just one of those releases.
-  loop {
-    path = span.path(@start, place => {
-      bond = @restorable(place) else return @partner(place)
-      if cuts.has(bond) or is_tested(bond, step) { return none }
-      if bond.one == place { bond.other } else { bond.one }
-    }) else break
-
-    cuts.add(path.first_where(bond => @partner(bond.one) is none) else panic("the step is plain"))
+  certain = cuts.size
+  while @missing_cut(step, span, cuts) is some(bond) { cuts.push(bond) }
+  for at in reverse certain..cuts.size - 1 {
+    if @missing_cut(step, span, cuts[..at] + cuts[at + 1..]) is none { _ = cuts.remove(at) }
   }
 
-  @latest_only(cuts.keys())
+  @latest_only(cuts)
 }

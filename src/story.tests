@@ -7,6 +7,7 @@ import ./model
 import ./pieces
 import ./samples
 import ./simulation { Simulation }
+import ./story_report
 
 fn first_shape_formed(parsed: model.Model, seed: u64, after: F64 = 0.0) -> Formation {
   var run = Simulation(parsed, seed)
@@ -354,7 +355,8 @@ fn keeps_paths(story: [Step], formation: Formation, rules: [Sides]) -> Bool {
   true
 }
 
-// In seeds 494 and 3098, a release that was added early on is made needless by later ones.
+// In seeds 494 and 3098, a release that was added early on is made needless by later ones. About
+// one seed in 3,000 has a step that only another choice among a path's releases would have spared.
 test "a story has no release that its plain steps could do without" {
   set_time_limit(120s)
   seed = u64(each(List.filled_by(300, at => at) + [494, 3098]))
@@ -367,4 +369,45 @@ test "a story has no release that its plain steps could do without" {
       or not keeps_paths(shorter, formation, rules)
       or not all_lasted(without_unneeded_steps(shorter), formation.history)
   }
+}
+
+// Replays just a step and those that its row says it needs, and those that they need.
+fn needs_are_enough(
+  at: Int,
+  story: [Step],
+  needs: [List<Int>],
+  start: [mixture.Molecule],
+  rules: [Sides],
+) -> Bool {
+  var needed = Set.of(needs[at]), graph = copy start
+  for earlier in reverse 0..at {
+    if needed.has(earlier) { needed.extend(needs[earlier]) }
+  }
+
+  for earlier in needed.keys().sorted() {
+    event = story[earlier].event
+    graph = reference.rewritten(graph, rules[event.rule].right, event.molecules)
+  }
+
+  can_fire(rules[story[at].event.rule], graph, story[at].event.molecules)
+}
+
+fn expect_enough_needs(seed: u64) {
+  (formation, sample, rules) = signal_run(seed) else return
+  story = tell(formation, sample.rules)
+  needs = story_report.describe("lit", formation, story, sample).lines()[3..].map(row => {
+    row.words().list()[3].split(',').filter_map(number => number.to_int()).map(number => number - 1)
+  })
+
+  for at in 0..story.size {
+    expect needs_are_enough(at, story, needs, formation.history.start.molecules, rules)
+  }
+}
+
+test "the steps that a row says it needs are enough to make it of its sort" (seed: u64) {
+  expect_enough_needs(seed)
+}
+
+test "a step needs a release on a path that was broken twice, even if a site was used again" {
+  expect_enough_needs(each(335, 608, 1802, 2475))
 }

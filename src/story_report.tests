@@ -211,7 +211,7 @@ test "of two releases on one path, a plain step needs one" {
   rules = snap_a
     + `rule snap2: Link(name{b}, x[_], y[.]) -> Link(name{b}, x[.], y[.]) @ 1 `
     + staged("arm", `Link(name{b}, x[.])`, `Link(name{b}, x[.])`, "zero", "one")
-  expect lamp_rows(chain, rules, "one", seed: 1) == ["snap -", "snap2 1", "arm 2", "light 2,3"]
+  expect lamp_rows(chain, rules, "one", seed: 1) == ["snap -", "snap2 1", "arm 2", "light 1,3"]
 }
 
 test "a plain step needs the release of a bond that the story made, and no other" {
