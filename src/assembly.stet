@@ -8,11 +8,32 @@ pub type Assembly {
   bonds: Graph,  // From each member to those that it's bound to.
 }
 
+spec fn has_partners(molecules: Set<Size>, mixture: Mixture, molecule: Size) -> Bool {
+  mixture.molecules.get(molecule) is some(found) and every site in found.sites {
+    if site.partner is some(end) { molecules.has(end.molecule) }
+  }
+}
+
 // Finds the assembly that has this molecule, which becomes its first member.
 pub fn Assembly.new(mixture: Mixture, first: Size) -> Assembly {
+  claim result.molecules.keys().first() == first
+  claim every molecule in result.molecules { has_partners(result.molecules, mixture, molecule) }
+
   var molecules = Set.of([first]), bonds = Graph()
   while bonds.node_count < molecules.size {
-    for site in mixture.molecules[molecules.key_at(bonds.node_count)].sites {
+    invariant molecules.keys().first() == first and bonds.node_count <= molecules.size
+    invariant every done in molecules.keys()[..bonds.node_count] {
+      has_partners(molecules, mixture, done)
+    }
+
+    spec known = molecules.keys()
+    sites = mixture.molecules[molecules.key_at(bonds.node_count)].sites
+    for at, site in sites {
+      invariant known.is_prefix_of(molecules.keys())
+      invariant every done in sites[..at] {
+        if done.partner is some(end) { molecules.has(end.molecule) }
+      }
+
       partner = site.partner else continue
       molecules.add(partner.molecule)
       bonds.add(molecules.position(partner.molecule) else panic("it was just added"))

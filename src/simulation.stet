@@ -1,6 +1,6 @@
 // Fires a model's rules at random, by Gillespie's direct method.
 import random { Rng }
-import ./locality { Sort }
+import ./locality { Locality, Sort }
 import ./mixture { Mixture, Place }
 import ./model { Model }
 import ./pieces
@@ -19,6 +19,18 @@ type Upcoming { time: F64, rule: Size }
 // The matches of its left side that a rule takes, if it only takes one sort.
 type Share { sort: Sort, tether_id: Size }
 
+// Whether a rule's share is of its own sort, and is counted for its own two pieces and its limit.
+spec fn is_share_for(share: Share?, wanted: Locality?, left: Tracked, tethers: Tethers) -> Bool {
+  Locality { sort, max_bonds } = wanted else return share is none
+  some(taken) = share else return false
+  [first, second] = left.pieces else return false
+  tether = tethers.tether_at(taken.tether_id) else return false
+  taken.sort == sort
+    and tether.max_bonds == max_bonds
+    and tether.forms[0] == first.form
+    and tether.forms[1] == second.form
+}
+
 pub type Simulation {
   pub readonly model: Model,
   pub readonly mixture: Mixture,
@@ -34,6 +46,9 @@ pub type Simulation {
 }
   claim @left_sides.size == @model.rules.size
     and every at, rule in @model.rules { @left_sides[at].whole == rule.left }
+  claim @shares.size == @model.rules.size and every at, rule in @model.rules {
+    is_share_for(@shares[at], rule.locality, @left_sides[at], @tethers)
+  }
   claim @shapes.size == @model.shapes.size
     and every at, shape in @model.shapes { @shapes[at].whole == shape.piece.form }
   claim every tracked in @left_sides + @shapes { @tally.tracks(tracked) }
@@ -47,13 +62,18 @@ pub fn Simulation.new(take model: Model, seed: u64) -> Simulation {
   var tally = Tally()
   left_sides = model.rules.map(rule => tally.track(rule.left, mixture))
   shapes = model.shapes.map(shape => tally.track(shape.piece.form, mixture))
-  var tethers = Tethers()
-  shares = List.filled_by(model.rules.size, rule => {
-    wanted = model.rules[rule].locality else return none
-    [first, second] = left_sides[rule].pieces else panic("a rule with a locality has two pieces")
-    tether = Tether { forms: [first.form, second.form], max_bonds: wanted.max_bonds }
-    Share { sort: wanted.sort, tether_id: tethers.track(tether, mixture) }
-  })
+  var tethers = Tethers(), shares = List<Share?>()
+  for at, rule in model.rules {
+    invariant shares.size == at and every done in 0..at {
+      is_share_for(shares[done], model.rules[done].locality, left_sides[done], tethers)
+    }
+
+    shares.push(rule.locality.map(wanted => {
+      [first, second] = left_sides[at].pieces else panic("a rule with a locality has two pieces")
+      tether = Tether { forms: [first.form, second.form], max_bonds: wanted.max_bonds }
+      Share { sort: wanted.sort, tether_id: tethers.track(tether, mixture) }
+    }))
+  }
 
   rng = random.new(seed)
   var created = Simulation { model, mixture, tally, tethers, left_sides, shares, shapes, rng }
@@ -71,6 +91,17 @@ fn distinct_count(found: i128, symmetry: i128) -> i128 {
 pub fn Simulation.match_count(self, rule: Size) -> i128 {
   spec found = result * @model.rules[rule].symmetry
   claim if @model.rules[rule].locality is none { found == @counts[@left_sides[rule].term_id] }
+
+  // A match that isn't counted as local is counted as plain.
+  claim if @shares[rule] is some(share) {
+    local = @tethers.local_count(share.tether_id)
+    if share.sort is :local {
+      found == local
+    } else {
+      found + local == @counts[@left_sides[rule].term_id]
+    }
+  }
+
   claim if @left_sides[rule].pieces is [piece] { found == piece.form.fresh_count(@mixture) }
   claim if pieces.is_connected(@model.rules[rule].left) { @left_sides[rule].pieces is [_] }
 

@@ -17,6 +17,8 @@ pub data Tether { forms: [Pattern; 2], max_bonds: Int }
 // counts are at any one of its molecules.
 pub type Tethers { sums: Map<Tether, Sums> = Map() }
 
+pub spec fn Tethers.tether_at(self, id: Size) -> Tether? { @sums.keys().get(id) }
+
 pub fn Tethers.new() -> Tethers { Tethers {} }
 
 fn Tether.survey_of(self, found: Assembly, mixture: Mixture) -> Survey {
@@ -31,6 +33,11 @@ fn Tether.recount(self, found: Assembly, mixture: Mixture, edit sums: Sums) {
 
 // Starts to track a tether, unless it's tracked already, and returns its id.
 pub fn Tethers.track(edit self, tether: Tether, mixture: Mixture) -> Size {
+  claim @tether_at(result) == tether
+  claim every id: Size {
+    if (old self).tether_at(id) is some(kept) { @tether_at(id) == kept }
+  }
+
   if @sums.position(tether) is some(known) { return known }
 
   var sums = Sums(mixture.molecules.size)
@@ -43,6 +50,8 @@ pub fn Tethers.track(edit self, tether: Tether, mixture: Mixture) -> Size {
 // Takes the mixture as it is after the change. If an assembly came apart, each part of it has one
 // of the changed sites.
 pub fn Tethers.update(edit self, mixture: Mixture, changed: [Place]) {
+  claim every id: Size { @tether_at(id) == (old self).tether_at(id) }
+
   if @sums.is_empty() { return }
 
   assembly.each_around(mixture, changed.map(place => place.molecule), found => {
