@@ -36,8 +36,6 @@ proof fn connected_pattern_is_one_piece(found: [Piece], whole: Pattern) {
   require is_split(found, whole), is_connected(whole), whole.parts.size > 0
   require every piece in found { piece.members.size > 0 }
   claim found.size == 1
-
-  prove any piece in found { piece.members.has(0) }
 }
 
 // A way to separate the parts of the form would also separate its members in the whole pattern.
