@@ -54,9 +54,10 @@ None.
 - A local step also tests the bonds of one path that really joined its pieces, within its limit.
 - A plain step of a direction with a local rate also needs the releases that keep it from being
   local when the story is replayed alone. It needs only that those bonds are gone, so `needs` lists
-  the release, and not a later step that used the same site.
+  the release, and not a later step that used the same site. But a site's last needed release stands
+  for its earlier ones, and for a site that the step tests, the latest change stands for them all.
 - Where several paths or releases would do, a story may use any. These needs count for rule 9 and
-  for detours, as others do.
+  for detours, as others do, so a story may keep a step that another choice would have spared.
 - Molecules are numbered from 1, in the order of the `start` statements.
 - An assembly that's there at the start has no story, unless it comes apart and forms again.
 - A story leaves out detours, except where that would break rule 9. Once a change has lasted until
@@ -70,6 +71,6 @@ None.
 - Counts are exact. A run stops with exit code 1 if counting would pass about 10^38, or if the total
   activity is too large for a float.
 - Only memory limits a model's size, at 150 to 500 bytes a molecule, with the most for a story about
-  one long chain. A rule with many separate pieces that could match the same molecules takes time
-  that grows exponentially with their number.
+  one long chain, and more for local rates. A rule with many separate pieces that could match the
+  same molecules takes time that grows exponentially with their number.
 - Very large rules and shapes needn't be fast.

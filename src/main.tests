@@ -2,6 +2,7 @@
 import server/scenarios { CommandResult, run_command, start_command, write_file }
 
 const walker: Str = embed "../examples/walker.rules"
+const tethered: Str = embed "../examples/tethered.rules"
 
 const dimers = """
   molecule A(x)
@@ -579,4 +580,27 @@ test "a local rate on a direction with one piece names that direction" with scen
       "m.rules:4:6: in rule dock.reverse, a local rate needs a left side of exactly two pieces",
     )
   })
+}
+
+test "the tethered example's table and story are those in the README" with scenarios {
+  rules = """
+    rule        symmetry  matches    rate  activity
+    land               1   189900  0.0001     18.99
+    land.local         1      100      10      1000
+    lift               1        0       5         0
+
+    """
+
+  told = """
+    two_along formed at time 0.09754354219602365, on firing 89, from Track#509, Track#510, Track#511
+
+    step  time        rule        needs  changes
+       1  0.00859292  land.local  -      Foot#508.sole binds Track#510.dock
+       2  0.0916319   lift        1      Foot#507.sole releases Track#509.dock
+       3  0.0975435   land.local  1,2    Foot#507.sole binds Track#511.dock
+
+    """
+
+  expect_output(tethered, "check m.rules", rules)
+  expect_output(tethered, "story m.rules two_along --until 9 --seed 1", told)
 }
