@@ -1,4 +1,3 @@
-import arrays
 import random
 import ./generated
 import ./reference
@@ -14,9 +13,9 @@ test "an assembly's pairs are counted and numbered as a search from each one sor
   forms = [generated.common_form(edit rng), generated.common_form(edit rng)]
   max_bonds = generated.random_limit(edit rng)
   found = Assembly(mixture, Size(rng.below(graph.size)))
-  [firsts, seconds] = arrays.map(forms, form => {
+  [firsts, seconds] = forms.map(form => {
     reference.all_matches(form, graph).filter(chosen => found.molecules.has(chosen[0]))
-  })
+  }) else panic("there are two forms")
 
   var local = List<[Size; 2]>(), plain = List<[Size; 2]>(), clashes = 0
   for first in firsts {

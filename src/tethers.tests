@@ -1,4 +1,3 @@
-import arrays
 import random
 import ./generated
 import ./reference
@@ -7,7 +6,8 @@ import ./rule { Rule }
 fn expect_fresh(tethers: Tethers, id: Size, mixture: Mixture) {
   Tether { forms, max_bonds } = tethers.sums.key_at(id)
   graph = mixture.molecules
-  [firsts, seconds] = arrays.map(forms, form => reference.all_matches(form, graph))
+  firsts = reference.all_matches(forms[0], graph)
+  seconds = reference.all_matches(forms[1], graph)
   second_roots = Set.of(seconds.map(chosen => chosen[0]).reversed())
   for sort in Sort.all {
     var expected = List<[Size; 2]>()
