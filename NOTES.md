@@ -1,14 +1,17 @@
 # Notes
 
 ## Open questions
-None.
+- What should `at TIME fire RULE` do with matches that compete, such as two walkers that want one
+  dock? Firing on both would break rule 8. For now they take their turns in a random order, and one
+  that's no longer a match at its turn is skipped.
 
 ## Rules that must always hold
 1. A site holds at most one bond, and every bond is recorded at both ends.
 2. A rule never alters anything beyond the sites it names and their bonds.
 3. After each firing, every match count equals a fresh count.
 4. Symmetric matches count once, however the rule or the shape is written.
-5. A rule fires in proportion to its rate and its matches, and each match is as likely as another.
+5. Apart from timed statements, a rule fires in proportion to its rate and its matches. Each match
+   is as likely as another.
 6. A story has only steps that really happened. Replayed alone, they form the assembly, and each is
    of the sort that it names, local or plain.
 7. The same model and seed give the same run, whatever is reported about it.
@@ -22,6 +25,10 @@ None.
     a fresh look at the bonds gives it. For rule 5, each sort is a rule of its own.
 11. A model with no local rate pays nothing for them: each seed gives the output that it gave before
     there were any, and as fast.
+12. A timed statement takes effect at exactly its time, even if nothing else could fire before it.
+13. From then on, rules fire at the rates that the changed mixture gives them.
+14. Before its first timed statement, a run is the same for each seed as it is without any. A model
+    with none gives the output that it gave before there were any, and as fast.
 
 ## Other rules that a user would notice
 - No rule makes or destroys a molecule. Fuel is used up by changing its state.
@@ -40,9 +47,16 @@ None.
 - A site with neither a state nor a bond, as in `A(x)`, is refused, since other languages disagree
   about what it means.
 - A line, and so a comment, ends at LF, CR LF or CR.
-- A rate may be 0. When nothing can fire, the remaining rows repeat the last counts.
+- A rate may be 0. While nothing can fire, the rows repeat the last counts.
+- Timed statements come before a firing by rate that has exactly their time, so none comes between
+  their firings.
+- A timed statement that finds no match leaves the run as it would have been without it.
+- A timed firing counts as one firing, and takes about as long as any other. A match that's skipped
+  doesn't count. A story may select an assembly that the next firing at the same time takes apart.
 - A row includes every firing up to its time. There are 100 samples unless `--samples` says
   otherwise.
+- A row shows its time to 12 digits. If that rounds it up to or past a timed statement's time, the
+  row includes every firing up to that statement's, even if that's just after `--until`.
 - An assembly is selected by its shape and a time: it's the first of that shape to form from
   `--after` on. It may form at exactly `--after` or exactly `--until`.
 - A story's heading gives the time with the fewest significant digits, six or more, that read back
