@@ -171,6 +171,14 @@ pub fn split(whole: Pattern) -> List<Piece> {
   found
 }
 
+pub fn is_one_piece(whole: Pattern) -> Bool { walk_from(whole, 0).members.size == whole.parts.size }
+
+// Returns the other parts from which a connected pattern looks the same as it does from its first.
+pub fn twins_of_first(whole: Pattern) -> List<Size> {
+  first = walk_from(whole, 0)
+  first.members[1..].filter(part => walk_from(whole, part).form == first.form)
+}
+
 // Counts the ways to reorder a pattern's parts that leave it the same, or returns none if there
 // are too many to count.
 pub fn symmetry(whole: Pattern) -> i128? {

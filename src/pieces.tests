@@ -24,6 +24,7 @@ test "every order of a pattern's parts has the same forms, and the true symmetry
   expected = split(whole).map(piece => piece.form)
   for other in rewritings {
     expect split(other).map(piece => piece.form) == expected
+    expect is_one_piece(other) == (expected.size == 1)
     expect symmetry(other) == i128(rewritings.count(same => same == whole))
   }
 }

@@ -20,6 +20,8 @@ pub type Rule {
   right: ProofOnly<Pattern>,
   // How many matches of the left side are one and the same match of the rule.
   pub readonly symmetry: i128,
+  // If the left side is one piece, the parts that those symmetries put in the first one's place.
+  twins: List<Size>,
   actions: List<Action>,
 }
   claim every action in @actions { action.is_within(@left) }
@@ -144,7 +146,8 @@ pub fn Rule.new(
     if piece_parts.size != 2 { fail RuleError.not_two_pieces }
   }
 
-  symmetry = pieces.symmetry(overlay(left, right)) else fail RuleError.too_symmetric
+  both = overlay(left, right)
+  symmetry = pieces.symmetry(both) else fail RuleError.too_symmetric
   Rule {
     name,
     rate,
@@ -153,8 +156,18 @@ pub fn Rule.new(
     piece_parts,
     right: proof_only(right),
     symmetry,
+    twins: if symmetry > 1 and pieces.is_one_piece(left) {
+      pieces.twins_of_first(both)
+    } else {
+      []
+    },
     actions: actions_between(left, right),
   }
+}
+
+// Of the matches of a connected left side that are the same match of the rule, this is true of one.
+pub fn Rule.is_canonical(self, molecules: [Size]) -> Bool {
+  @twins.all(twin => molecules[0] < molecules[twin])
 }
 
 // Whether the rule names this site of the mixture, when it's matched to these molecules.

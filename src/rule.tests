@@ -68,6 +68,31 @@ test "a rule's symmetry counts the orders that leave it the same, however it's w
   for (left, right) in rewritings { expect Rule("random", left, right, 1.0).symmetry == expected }
 }
 
+test "of the matches that are the same match of a connected rule, just one is canonical" (
+  seed: u64,
+) {
+  var rng = random.new(seed)
+  left = generated.nearly_symmetric(edit rng)
+  if not pieces.is_one_piece(left) { return }
+
+  // Setting some of the states may spoil some of the left side's symmetries.
+  var right = copy left
+  for edit part in right.parts {
+    for edit test in part.tests {
+      if test.state is not none and rng.chance(0.5) { test.state = 1 }
+    }
+  }
+
+  orders = reference.all_orders(left.parts.size)
+  for written in orders {
+    sides = [left, right].map(side => reordered(side, written))
+    rule = Rule("ring", sides[0], sides[1], 1.0)
+    for _, same in orders.group_by(molecules => sides.map(side => reordered(side, molecules))) {
+      expect same.count(molecules => rule.is_canonical(molecules)) == 1
+    }
+  }
+}
+
 test "a rule with too many symmetries to count is refused" {
   crowd = "A()" + ", A()".repeat(33)
   expect rule_of("{crowd} -> {crowd}") fails :too_symmetric

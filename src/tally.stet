@@ -213,6 +213,13 @@ pub fn Tracked.match_at(self, roots: [Size], mixture: Mixture) -> List<Size> {
   molecules
 }
 
+// Lists the matches of a pattern that's one piece, counting symmetric ones separately.
+pub fn Tally.matches(self, tracked: Tracked, mixture: Mixture) -> List<List<Size>> {
+  require tracked.pieces.size == 1
+
+  @roots(tracked, piece: 0).map(root => tracked.match_at([root], mixture))
+}
+
 // Returns one match, each as likely as any other. The pattern's count has to be above 0, since this
 // draws a match for each piece until no two of them share a molecule.
 pub fn Tally.draw(self, tracked: Tracked, mixture: Mixture, edit rng: Rng) -> List<Size> {

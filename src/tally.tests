@@ -25,7 +25,7 @@ test "a huge count is exact, or else there's none" {
   expect count_in(pattern_of("A()" + ", A()".repeat(12)), monomers(1000)) is none
 }
 
-test "counts and draws agree with trying every choice of molecules" (seed: u64) {
+test "counts, draws and lists agree with trying every choice of molecules" (seed: u64) {
   var rng = random.new(seed), tally = Tally()
   whole = generated.random_sides(edit rng).left
   mixture = generated.random_mixture(edit rng, whole)
@@ -34,6 +34,7 @@ test "counts and draws agree with trying every choice of molecules" (seed: u64) 
 
   tracked = tally.track(whole, mixture)
   if not expected.is_empty() { expect expected.has(tally.draw(tracked, mixture, edit rng)) }
+  if tracked.pieces is [_] { expect tally.matches(tracked, mixture).sorted() == expected }
 }
 
 // Molecule 0 has one possible partner, as does molecule 1, and molecule 2 has two.
