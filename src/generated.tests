@@ -8,6 +8,7 @@ import ./pattern { Link, Part, Pattern, Test }
 import ./pieces
 import ./rule { Rule }
 import ./samples
+import ./schedule { Timed }
 
 pub data Sides { left: Pattern, right: Pattern, locality: Locality? = none }
 
@@ -180,4 +181,32 @@ pub fn random_model(edit rng: Rng, rules: [Sides]) -> Model {
       .flat_map(sides => pieces.split(sides.right))
       .map(piece => Shape { name: "made", piece }),
   }
+}
+
+// Rules with one piece, whose matches are symmetric, compete, make new matches or change nothing.
+const awkward_rules: List<(Text, Text)> = [
+  ("A(x[1]), A(x[1])", "A(x[1]), A(x[1])"),
+  ("A(x[1], y[1]) * 2 by x to y", "A(x[1], y[1]) * 2 by x to y"),
+  ("A(x[_])", "A(x[.])"),
+  (`A(x[1], s{u}), A(y[1], s{u})`, `A(x[1], s{p}), A(y[1], s{p})`),
+  (`A(x[1], s{p}), A(y[1], s{u})`, `A(x[1], s{u}), A(y[1], s{p})`),
+]
+
+// Random rules, with more that a timed statement can fire.
+pub fn rules_to_time(edit rng: Rng) -> List<Sides> {
+  rules = if rng.chance(0.5) { tethered_rules(edit rng) } else { random_rules(edit rng) }
+  rules + awkward_rules.map(((left, right)) => Sides {
+    left: samples.pattern_of(left),
+    right: samples.pattern_of(right),
+  })
+}
+
+// Statements in no order, at just five times from 0 to `until`, so that there are ties.
+pub fn random_timed(edit rng: Rng, rules: [Sides], until: F64) -> List<Timed> {
+  List
+    .filled_by(20, _ => Timed {
+      time: until * F64(rng.below(5)) / 4.0,
+      rule: rng.below(rules.size),
+    })
+    .filter(timed => pieces.split(rules[timed.rule].left).size == 1)
 }

@@ -5,6 +5,7 @@ import system
 import ./history
 import ./model { Model }
 import ./report
+import ./schedule { Time }
 import ./simulation { Overflow, Simulation }
 import ./story
 import ./story_report
@@ -15,7 +16,6 @@ type Command =
   | run(model: cli.File, RunOptions)  // print the counts of the shapes over time, as CSV
   | story(model: cli.File, shape: Text, StoryOptions)  // list the steps that formed an assembly
 
-type Time = F64 where it.is_finite() and it >= 0.0, "has to be a time of 0 or more"
 type Samples = Int where it >= 1
 
 data RunOptions {

@@ -13,6 +13,21 @@ pub fn passes(test: Test, site: Site, molecules: [Size]) -> Bool {
   }
 }
 
+// Unlike a form, this pattern may have its parts in any order.
+pub fn is_match(wanted: Pattern, mixture: Mixture, molecules: [Size]) -> Bool {
+  if molecules.size != wanted.parts.size { return false }
+
+  for at, part in wanted.parts {
+    molecule = mixture.molecules[molecules[at]]
+    if molecule.kind != part.kind or molecules[..at].has(molecules[at]) { return false }
+    for test in part.tests {
+      if not passes(test, molecule.sites[test.site], molecules) { return false }
+    }
+  }
+
+  true
+}
+
 // Returns a different molecule for each part of the form, starting with the root.
 pub fn match_at(form: Pattern, mixture: Mixture, root: Size) -> List<Size>? {
   // What it finds is a match at this root.

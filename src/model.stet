@@ -7,6 +7,7 @@ import ./notation { name_bytes, read_count, read_new_name, read_number, read_pat
 import ./pattern { Pattern }
 import ./pieces { Piece }
 import ./rule { Rate, Rule }
+import ./schedule { Timed }
 
 const byte_order_mark = "\u{feff}"
 
@@ -17,6 +18,7 @@ pub data Model {
   kinds: List<Kind> = [],
   starts: List<Start> = [],
   rules: List<Rule> = [],
+  timed: List<Timed> = [],  // In the order that they were written.
   shapes: List<Shape> = [],
 }
 

@@ -78,6 +78,19 @@ fn tests_on(side: Pattern, at: Size, chosen: [Size]) -> List<Test> {
 }
 
 // Two matches are the same if they ask the same of each molecule, and do the same to it.
+pub fn roles(
+  left: Pattern,
+  right: Pattern,
+  chosen: [Size],
+) -> List<(Size, List<Test>, List<Test>)> {
+  List
+    .filled_by(
+      chosen.size,
+      at => (chosen[at], tests_on(left, at, chosen), tests_on(right, at, chosen)),
+    )
+    .sorted_by(role => role.0)
+}
+
 pub fn distinct_matches(
   left: Pattern,
   right: Pattern,
@@ -85,11 +98,7 @@ pub fn distinct_matches(
   wanted: Locality? = none,
 ) -> i128 {
   matches = all_matches(left, graph).filter(chosen => is_of_sort(wanted, left, graph, chosen))
-  roles = matches.map(chosen => List.filled_by(graph.size, molecule => {
-    chosen.find(molecule).map(at => (tests_on(left, at, chosen), tests_on(right, at, chosen)))
-  }))
-
-  Set.of(roles).size
+  Set.of(matches.map(chosen => roles(left, right, chosen))).size
 }
 
 // Returns the molecules that a path of at most this many bonds joins to any of these.

@@ -1,9 +1,10 @@
-// Fires a model's rules at random, by Gillespie's direct method.
+// Fires a model's rules at random, by Gillespie's direct method, and at its set times.
 import random { Rng }
 import ./locality { Locality, Sort }
 import ./mixture { Mixture, Place }
 import ./model { Model }
 import ./pieces
+import ./schedule { Due, Schedule }
 import ./tally { Tally, Tracked }
 import ./tethers { Tether, Tethers }
 
@@ -40,6 +41,7 @@ pub type Simulation {
   shares: List<Share?>,
   shapes: List<Tracked>,
   counts: List<i128> = [],
+  schedule: Schedule,
   rng: Rng,
   // This is drawn as soon as the last firing is done, so that pausing a run doesn't change it.
   upcoming: Upcoming? = none,
@@ -75,8 +77,20 @@ pub fn Simulation.new(take model: Model, seed: u64) -> Simulation {
     }))
   }
 
+  schedule = Schedule(model.timed)
   rng = random.new(seed)
-  var created = Simulation { model, mixture, tally, tethers, left_sides, shares, shapes, rng }
+  var created = Simulation {
+    model,
+    mixture,
+    tally,
+    tethers,
+    left_sides,
+    shares,
+    shapes,
+    schedule,
+    rng,
+  }
+
   created.plan_after(0.0)
   created
 }
@@ -128,6 +142,8 @@ pub fn Simulation.activity(self, rule: Size) -> F64 {
   @model.rules[rule].rate * F64(@match_count(rule))
 }
 
+// After a timed firing, this replaces a draw that never happened. That biases nothing, since an
+// exponential wait has no memory.
 fn Simulation.plan_after(edit self, now: F64) {
   @counts = @tally.counts() else fail Overflow.matches
   activities = List.filled_by(@model.rules.size, rule => @activity(rule))
@@ -136,6 +152,35 @@ fn Simulation.plan_after(edit self, now: F64) {
 
   wait = -(1.0 - @rng.float()).ln() / total
   @upcoming = @rng.weighted(activities).map(rule => Upcoming { time: now + wait, rule })
+}
+
+// In a tie with the upcoming firing, timed ones go first, so that nothing comes between them.
+fn Simulation.due_by_schedule(edit self, deadline: F64) -> Due? {
+  limit = if @upcoming is some(next) and next.time < deadline { next.time } else { deadline }
+  @schedule.take_due(limit, @model.rules, @mixture, rule => {
+    var matches = @tally.matches(@left_sides[rule], @mixture)
+    matches.retain(molecules => @model.rules[rule].is_canonical(molecules))
+    @rng.shuffle(edit matches)  // If matches compete, each is as likely to go first.
+    matches
+  })
+}
+
+fn Simulation.due_by_rate(edit self, deadline: F64) -> Due? {
+  Upcoming { time, rule } = try @upcoming
+  if time > deadline { return none }
+
+  left = @left_sides[rule]
+  molecules = if @shares[rule] is some(share) {
+    seconds = @tally.roots(left, piece: 1)
+    left.match_at(
+      @tethers.draw(share.tether_id, share.sort, seconds, @mixture, edit @rng),
+      @mixture,
+    )
+  } else {
+    @tally.draw(left, @mixture, edit @rng)
+  }
+
+  Due { time, rule, molecules }
 }
 
 // Fires the next rule, unless that would be after the deadline or no rule can fire.
@@ -171,20 +216,7 @@ pub fn Simulation.fire_by(edit self, deadline: F64) -> Firing? {
     }
   }
 
-  Upcoming { time, rule } = try @upcoming
-  if time > deadline { return none }
-
-  left = @left_sides[rule]
-  molecules = if @shares[rule] is some(share) {
-    seconds = @tally.roots(left, piece: 1)
-    left.match_at(
-      @tethers.draw(share.tether_id, share.sort, seconds, @mixture, edit @rng),
-      @mixture,
-    )
-  } else {
-    @tally.draw(left, @mixture, edit @rng)
-  }
-
+  Due { time, rule, molecules } = try (@due_by_schedule(deadline) else @due_by_rate(deadline))
   changed = @model.rules[rule].fire(edit @mixture, molecules)
   @tally.update(@mixture, changed)
   @tethers.update(@mixture, changed)

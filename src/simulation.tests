@@ -53,6 +53,14 @@ test "a rule fires on a match of its sort, and then each sort's count is fresh" 
   _ = follow_with_reference(edit run, rules, firings: 20)
 }
 
+test "every count is fresh after each timed firing too" (seed: u64) {
+  var rng = random.new(seed)
+  rules = generated.rules_to_time(edit rng)
+  timed = generated.random_timed(edit rng, rules, until: 0.2)
+  var run = Simulation(Model { ..generated.random_model(edit rng, rules), timed }, seed)
+  _ = follow_with_reference(edit run, rules, firings: 20)
+}
+
 test "counts stay fresh through 1,000 firings of a random model with 12 molecules" {
   set_time_limit(120s)
   seed = u64(each(0..20))

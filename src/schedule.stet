@@ -1,0 +1,48 @@
+// Works through a model's timed statements, one firing at a time.
+import ./matching
+import ./mixture { Mixture }
+import ./rule { Rule }
+
+pub type Time = F64 where it.is_finite() and it >= 0.0, "has to be a time of 0 or more"
+
+// The statement `at TIME fire RULE`. The rule's left side is one piece.
+pub data Timed { time: Time, rule: Size }
+
+// A firing that's about to happen.
+pub data Due { time: F64, rule: Size, molecules: List<Size> }
+
+pub type Schedule {
+  statements: List<Timed>,  // In the order that they take effect.
+  finished: Size = 0,       // How many of them are over.
+  // Once the next one has begun, the matches that it found then and that haven't had their turn.
+  waiting: List<List<Size>>? = none,
+}
+
+// The sort is stable, so statements with one time stay as they were written.
+pub fn Schedule.new(written: [Timed]) -> Schedule {
+  Schedule { statements: written.sorted_by(timed => timed.time) }
+}
+
+// Returns the next timed firing, unless there's none by the deadline. The caller has to carry it
+// out before asking again. `matches_of` lists a rule's matches as a statement begins.
+pub fn Schedule.take_due(
+  edit self,
+  deadline: F64,
+  rules: [Rule],
+  mixture: Mixture,
+  matches_of: fn(Size) -> List<List<Size>>,
+) -> Due? {
+  while @statements.get(@finished) is some(Timed { time, rule }) and time <= deadline {
+    var waiting = @waiting.take() else matches_of(rule)
+    while waiting.pop() is some(molecules) {
+      // One of this statement's earlier firings may have spoiled the match.
+      if not matching.is_match(rules[rule].left, mixture, molecules) { continue }
+      @waiting = waiting
+      return Due { time, rule, molecules }
+    }
+
+    @finished += 1
+  }
+
+  none
+}
