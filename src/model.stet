@@ -7,7 +7,7 @@ import ./notation { name_bytes, read_count, read_new_name, read_number, read_pat
 import ./pattern { Pattern }
 import ./pieces { Piece }
 import ./rule { Rate, Rule }
-import ./schedule { Timed }
+import ./schedule { Time, Timed }
 
 const byte_order_mark = "\u{feff}"
 
@@ -37,7 +37,8 @@ pub fn parse(source: Str) -> Model {
       "start" => model.read_start(edit input)
       "rule" => model.read_rule(edit input)
       "shape" => model.read_shape(edit input)
-      else => fail input.error_at(offset, "expected molecule, start, rule or shape")
+      "at" => model.read_timed(edit input)
+      else => fail input.error_at(offset, "expected molecule, start, rule, shape or at")
     }
   }
 
@@ -115,6 +116,33 @@ fn Model.read_direction(
       fail input.error_at(name.offset, "in rule {name.text}, {e.message}")
     })
   }
+}
+
+fn read_time(edit input: Scanner) -> Time {
+  word = read_number(edit input)
+  if word.text.to_float() is some(number) and Time.of(number) is some(time) {
+    return time.abs()  // Otherwise -0 would be printed with its sign.
+  }
+
+  fail input.error_at(word.offset, "expected a time of 0 or more, such as 2.5 or 1e3")
+}
+
+// Reads what follows the first word of `at 10 fire add`.
+fn Model.read_timed(edit self, edit input: Scanner) {
+  time = read_time(edit input)
+  notation.expect_keyword(edit input, "fire")
+  name = notation.read_rule_name(edit input)
+  rule = @rules.find_where(known => known.name == name.text)
+    else fail input.error_at(name.offset, "no rule named {name.text} has been declared")
+
+  if not pieces.is_one_piece(@rules[rule].left) {
+    fail input.error_at(
+      name.offset,
+      "to fire at a set time, rule {name.text} needs a left side of one piece",
+    )
+  }
+
+  @timed.push(Timed { time, rule })
 }
 
 fn only_piece(whole: Pattern) -> Piece? {

@@ -44,9 +44,9 @@ test "a mistake in a local rate is pointed out" {
     == "2:41: expected a rate of 0 or more, such as 2.5 or 1e-3"
   expect error_in("{touching} local 1, 1")
     == "2:33: expected a rate of 0 or more, such as 2.5 or 1e-3"
-  expect error_in("{touching} 1, 1 within 2") == "2:38: expected molecule, start, rule or shape"
+  expect error_in("{touching} 1, 1 within 2") == "2:38: expected molecule, start, rule, shape or at"
   expect error_in("{touching} 1, 1 local 2 local 3")
-    == "2:46: expected molecule, start, rule or shape"
+    == "2:46: expected molecule, start, rule, shape or at"
 }
 
 test "a bad limit is refused" {
@@ -72,6 +72,50 @@ test "local and within are still names" {
   expect model.rules.map(rule => rule.name) == ["local", "local.local", "within"]
 }
 
+test "timed statements are kept as they're written, and may fire a reverse" {
+  model =
+    model_of("{docking} rule r: A() -> A() @ 1 at 2.5e1 fire r at\n0 # now\nfire dock.reverse")
+  expect model.timed == [Timed { time: 25.0, rule: 2 }, Timed { time: 0.0, rule: 1 }]
+}
+
+test "a time is written as a rate is" {
+  number = each("0", "-0", "+3", "0.5", "1E-3", "1e308", "1e-999")
+  model = model_of("rule r: A() -> A() @ {number} at {number} fire r")
+  expect model.timed[0].time.bits() == model.rules[0].rate.abs().bits()
+}
+
+test "a bad time is refused" {
+  expect error_in("{docking}\nat {each("-1", "1e999", "nan", "inf", "2x")} fire dock.reverse")
+    == "3:4: expected a time of 0 or more, such as 2.5 or 1e3"
+  expect error_in("{docking}\nat fire dock.reverse")
+    == "3:4: expected a time of 0 or more, such as 2.5 or 1e3"
+}
+
+test "a timed statement needs the word fire, and a rule that came before it" {
+  expect error_in("{docking}\nat 1 dock.reverse") == "3:6: expected 'fire'"
+  expect error_in("{docking}\nat 1 firedock.reverse") == "3:6: expected 'fire'"
+  expect error_in("at 1 fire") == "2:10: expected the name of a rule"
+  expect error_in("at 1 fire r rule r: A() -> A() @ 1") == "2:11: no rule named r has been declared"
+  expect error_in("rule r: A() -> A() @ 1\nat 1 fire r.reverse")
+    == "3:11: no rule named r.reverse has been declared"
+}
+
+test "a timed statement's rule needs one piece, and a [_] doesn't join two" {
+  name = each("dock", "r", "r.local", "r.reverse.local", "held")
+  held = "rule held: A(x[_]), B(x[_]) -> A(x[.]), B(x[.]) @ 1"
+  expect error_in("{docking} {touching} 1 local 2, 3 local 4 {held}\nat 1 fire {name}")
+    == "3:11: to fire at a set time, rule {name} needs a left side of one piece"
+}
+
+test "at and fire are still names" {
+  model = parse(
+    `molecule at(fire{at, fire}) start 1 at() shape at: at() shape fire: at() `
+      + "rule at: at() -> at() @ 0 rule fire: at() -> at() @ 0 at 1 fire at at 2 fire fire"
+  )
+
+  expect model.timed == [Timed { time: 1.0, rule: 0 }, Timed { time: 2.0, rule: 1 }]
+}
+
 test "a bad number is refused" {
   expect error_in("rule r: A() -> A() @ {each("-1", "1e999", "nan", "inf", "2x", "")}")
     == "2:22: expected a rate of 0 or more, such as 2.5 or 1e-3"
@@ -80,7 +124,7 @@ test "a bad number is refused" {
 }
 
 test "a mistake in a statement is pointed out" {
-  expect error_in("rules") == "2:1: expected molecule, start, rule or shape"
+  expect error_in("rules") == "2:1: expected molecule, start, rule, shape or at"
   expect error_in("{docking}\n{docking}") == "3:6: there's already a rule named dock"
   expect error_in("rule r: A() <-> A() @ 1") == "2:24: expected ',' and the reverse rule's rate"
   expect error_in("rule r: A(x[_]) <-> A(x[.]) @ 1, 1")
@@ -90,8 +134,11 @@ test "a mistake in a statement is pointed out" {
 }
 
 test "a damaged model is run or refused, without a panic" (position: u16, new_byte: Ascii?) {
-  var source =
-    copy "{molecules} start 2 A(x[1]), B(y[1]) * 2 by x to y {docking} shape s: A(x[_])".bytes
+  var source = concat([
+    "{molecules} start 2 A(x[1]), B(y[1]) * 2 by x to y {docking} shape s: A(x[_])",
+    " at 0.1 fire dock.reverse",
+  ])
+
   at = Int(position) % source.size
   if new_byte is some(byte) { source[at] = byte } else { source.truncate(at) }
   model = parse(source.utf8_lossy()) catch _ { return }
@@ -133,5 +180,5 @@ test "comments and line breaks change neither a model nor a mistake's line" (end
   (found, plain) = (model_of(source), model_of(lines.join(" ")))
   expect found.starts == plain.starts and found.shapes == plain.shapes
   expect found.rules.map(rule => rule.left) == plain.rules.map(rule => rule.left)
-  expect error_in(source + " typo") == "7:2: expected molecule, start, rule or shape"
+  expect error_in(source + " typo") == "7:2: expected molecule, start, rule, shape or at"
 }

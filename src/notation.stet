@@ -5,6 +5,7 @@ import ./mixture { Place }
 import ./pattern { Link, Part, Pattern, Test }
 
 pub const name_bytes = ascii_set_where(c => c is 'a'..='z' | 'A'..='Z' | '0'..='9' | '_')
+const rule_name_bytes = ascii_set_where(c => name_bytes.has(c) or c == '.')
 const number_bytes = ascii_set_where(c => name_bytes.has(c) or c is '.' | '+' | '-')
 
 // A word, and where it starts in the source.
@@ -31,13 +32,18 @@ pub fn read_count(edit input: Scanner) -> Size {
   fail input.error_at(word.offset, "expected a number of copies, such as 100")
 }
 
-fn read_name(edit input: Scanner, noun: Str) -> Word {
-  name = read_word(edit input, name_bytes)
+fn read_name(edit input: Scanner, noun: Str, bytes: AsciiSet = name_bytes) -> Word {
+  name = read_word(edit input, bytes)
   if not (name.text.get(0) is some(first) and first.is_letter()) {
     fail input.error_at(name.offset, "expected the name of a {noun}")
   }
 
   name
+}
+
+// Reads a name such as `dock` or `dock.reverse`.
+pub fn read_rule_name(edit input: Scanner) -> Word {
+  read_name(edit input, "rule", rule_name_bytes)
 }
 
 pub fn read_new_name(edit input: Scanner, noun: Str, taken: [Text]) -> Word {
@@ -133,7 +139,7 @@ fn read_part(edit input: Scanner, kinds: [Kind], molecule: Size, edit ends: List
   part
 }
 
-fn expect_keyword(edit input: Scanner, keyword: Str) {
+pub fn expect_keyword(edit input: Scanner, keyword: Str) {
   if not input.eat_keyword(keyword, name_bytes) { fail input.error("expected '{keyword}'") }
 }
 
