@@ -721,3 +721,32 @@ test "a timed statement's unsuitable or unknown rule is named" with scenarios {
       == refusal(1, "m.rules:5:11: no rule named rinse has been declared")
   })
 }
+
+const much_fuel = """
+  molecule Fuel(charge\{stock, fresh})
+  start 100000 Fuel()
+  rule add: Fuel(charge\{stock}) <-> Fuel(charge\{fresh}) @ 0, 0
+  at 0.9 fire add
+  at 2.1 fire add.reverse
+  shape fresh: Fuel(charge\{fresh})
+  """
+
+test "a row that shows a statement's time includes its firings" with scenarios {
+  expected = """
+    time,fresh
+    0,0
+    0.3,0
+    0.6,0
+    0.9,100000
+    1.2,100000
+    1.5,100000
+    1.8,100000
+    2.1,0
+    2.4,0
+    2.7,0
+    3,0
+
+    """
+
+  expect_output(much_fuel, "run m.rules --until 3 --samples 10 --seed 1", expected)
+}

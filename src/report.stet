@@ -6,6 +6,8 @@ import ./simulation { Simulation }
 // Twelve digits hide rounding errors, such as the one in 0.30000000000000004.
 fn number_text(number: F64) -> Text { printf.format_double(number, 'g', 12) }
 
+fn shown_value(text: Str) -> F64 { text.to_float() else panic("a printed number reads back") }
+
 // Runs the simulation, and passes on each line of a CSV as soon as it's known. No cell needs
 // quotes, since a name has only letters, digits and underscores.
 pub fn write_time_course<E>(
@@ -21,6 +23,12 @@ pub fn write_time_course<E>(
     time = until * (F64(sample) / F64(samples))
     run.run_until(time)
     var row = number_text(time)
+
+    // A row for 0.8999999999999999 shows 0.9, so it has to include the statements for 0.9.
+    while run.schedule.next_time() is some(next) and next <= shown_value(row) {
+      run.run_until(next)
+    }
+
     for shape in 0..run.model.shapes.size { row.add(",{run.shape_count(shape)}") }
     write("{row}\n")
   }

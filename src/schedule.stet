@@ -23,6 +23,9 @@ pub fn Schedule.new(written: [Timed]) -> Schedule {
   Schedule { statements: written.sorted_by(timed => timed.time) }
 }
 
+// The time of the first statement that isn't over.
+pub fn Schedule.next_time(self) -> Time? { @statements.get(@finished)?.time }
+
 // Returns the next timed firing, unless there's none by the deadline. The caller has to carry it
 // out before asking again. `matches_of` lists a rule's matches as a statement begins.
 pub fn Schedule.take_due(

@@ -41,7 +41,7 @@ pub type Simulation {
   shares: List<Share?>,
   shapes: List<Tracked>,
   counts: List<i128> = [],
-  schedule: Schedule,
+  pub readonly schedule: Schedule,
   rng: Rng,
   // This is drawn as soon as the last firing is done, so that pausing a run doesn't change it.
   upcoming: Upcoming? = none,
