@@ -299,3 +299,69 @@ test "a rule's activity follows its matches, even past 64 bits" {
   expect run.match_count(0) == 24_115_080_524_699_431_125  // The ways to choose 8 of 1,000.
   expect run.activity(0) == 0.5 * 2.4115080524699431125e19
 }
+
+// The first wait was drawn at time 0, for a total rate that's nothing, far less or far more.
+test "after a timed statement, the wait is exponential at the new activity" {
+  sample = model.parse(
+    `molecule A(s{u, p, q}) start 3 A() rule add: A(s{u}) -> A(s{p}) @ 0 at 1 fire add `
+      + `rule use: A(s{p}) -> A(s{q}) @ 2 rule idle: A(s{u}) -> A(s{u}) @ `
+      + each("0", "0.001", "20")
+  )
+
+  waits = List.filled_by(2000, seed => {
+    var run = Simulation(sample, u64(seed))
+    run.run_until(1.0)
+    firing = run.fire_by(F64.infinity()) else panic("there's fuel to use")
+    expect firing.rule == 1
+    firing.time - 1.0
+  })
+
+  expect is_exponential(waits, rate: 6.0)
+}
+
+test "a timed rule still fires by its rate, before and after" {
+  var run = simulation_of(
+    `start 20000 A() rule add: A(s{u}) <-> A(s{p}) @ 1, 0 shape p: A(s{p}) `
+      + "at 1 fire add at 2 fire add.reverse"
+  )
+
+  for time in [0.5, 2.5] {
+    run.run_until(time)
+    expect is_likely(run.shape_count(0), trials: 20_000.0, chance: 1.0 - (-0.5).exp())
+  }
+}
+
+// Both ends of each chain of three want to mark its middle.
+test "of two matches that compete at a set time, one fires, and each is as likely" {
+  var run = Simulation(
+    model.parse(
+      `molecule A(x, y, s{u, p}) start 10000 A() * 3 by x to y `
+        + `rule mark: A(x[1], s{u}), A(y[1], s{u}) -> A(x[1], s{p}), A(y[1], s{p}) @ 0 `
+        + `at 1 fire mark shape first: A(y[.], s{p}) shape last: A(x[.], s{p})`
+    ),
+    seed: 1,
+  )
+
+  run.run_until(1.0)
+  expect run.shape_count(0) + run.shape_count(1) == 10_000
+  expect is_likely(run.shape_count(0), trials: 10_000.0, chance: 0.5)
+}
+
+test "a timed statement that finds no match leaves the run as it was" {
+  source = "start 9 A() {pairing} @ 1, 3 " + `rule wash: A(s{p}) -> A(s{q}) @ 0`
+  var plain = simulation_of(source), timed = simulation_of("{source} at 0 fire wash at 2 fire wash")
+  while plain.fire_by(5.0) is some(firing) { expect timed.fire_by(5.0) == firing }
+  expect timed.fire_by(5.0) is none
+}
+
+// At so late a time, a wait is lost in rounding.
+test "no firing by rate comes between timed ones, even at the very same time" {
+  var run = simulation_of(
+    `start 2 A() rule add: A(s{u}) -> A(s{p}) @ 0 rule look: A() -> A() @ 0 `
+      + `rule use: A(s{p}) -> A(s{q}) @ 1 at 1e30 fire add at 1e30 fire look`
+  )
+
+  var fired = List<Size>()
+  while run.fire_by(1e30) is some(firing) { fired.push(firing.rule) }
+  expect fired == [0, 0, 1, 1, 2, 2]
+}
