@@ -6,6 +6,7 @@ import ./reference
 import ./model
 import ./pieces
 import ./samples
+import ./schedule { Timed }
 import ./simulation { Simulation }
 import ./story_report
 
@@ -25,20 +26,20 @@ fn story_of(source: Str, seed: u64, after: F64 = 0.0) -> List<Text> {
 }
 
 // Returns each slot that the first of these steps changes, with each step that needs that change.
-fn needs_of_first(story: [Step]) -> List<(Slot, history.Event)> {
-  var found = List<(Slot, history.Event)>()
+fn needs_of_first(story: [Step]) -> List<(Slot, Size)> {
+  var found = List<(Slot, Size)>()
   for slot, change in story[0].uses {
     if change.before == change.after { continue }
     for later in story[1..] {
       use = later.uses.get(slot) else continue
-      found.push((slot, later.event))
+      found.push((slot, later.event_id))
       if use.before != use.after { break }
     }
 
     // A plain step needs a release until the same bond is made again.
     :bond(place, some(partner)) = change.before else continue
     for later in story[1..] {
-      if later.cuts.has(Bond(place, partner)) { found.push((slot, later.event)) }
+      if later.cuts.has(Bond(place, partner)) { found.push((slot, later.event_id)) }
       if later.uses.get(slot)?.after == change.before { break }
     }
   }
@@ -48,10 +49,10 @@ fn needs_of_first(story: [Step]) -> List<(Slot, history.Event)> {
 
 // Whether every step but the last made a change that lasted. It looks at each firing in between.
 fn all_lasted(story: [Step], run: History) -> Bool {
+  expect story.all(step => run.events[step.event_id] == step.event)
   every at in 0..story.size - 1 {
-    needs_of_first(story[at..]).any(((slot, user)) => {
-      made = run.events.find(story[at].event) else panic("the step happened")
-      needed = run.events.find(user) else panic("the step happened")
+    needs_of_first(story[at..]).any(((slot, needed)) => {
+      made = story[at].event_id
       every event in made + 1..=needed {
         slot.fact_before(event, run) != slot.fact_before(made, run)
       }
@@ -77,16 +78,15 @@ fn forms_assembly(story: [Step], formation: Formation, rules: [Sides]) -> Bool {
   not was_formed and reference.is_match(formation.form, graph, formation.molecules)
 }
 
-fn expect_true_story(rules: [Sides], edit rng: random.Rng, seed: u64) {
-  sample = generated.random_model(edit rng, rules)
+fn expect_true_story(rules: [Sides], edit rng: random.Rng, seed: u64, timed: [Timed] = []) {
+  sample = model.Model { ..generated.random_model(edit rng, rules), timed }
   form = sample.shapes[rng.below(sample.shapes.size)].piece.form
   var run = Simulation(sample, seed)
   formation = history.run_until_formed(edit run, form, after: 1.0, until: 3.0) else return
 
   story = tell(formation, sample.rules)
-  events = story.map(step => step.event)
-  expect formation.history.events.filter(event => events.has(event)) == events
-  expect events.last() == formation.history.events.last()
+  expect every at in 1..story.size { story[at - 1].event_id < story[at].event_id }
+  expect story.last()?.event_id == formation.history.events.size - 1
   expect forms_assembly(story, formation, rules)
   expect all_lasted(story, formation.history)
 }
@@ -99,6 +99,13 @@ test "a story's steps really happened and lasted, and they alone form the assemb
 test "with local rates, each step is also of its sort when the story is replayed" (seed: u64) {
   var rng = random.new(seed)
   expect_true_story(generated.tethered_rules(edit rng), edit rng, seed)
+}
+
+test "a story is just as true if some of its steps were timed, and share a time" (seed: u64) {
+  var rng = random.new(seed)
+  rules = generated.rules_to_time(edit rng)
+  timed = generated.random_timed(edit rng, rules, until: 1.0)
+  expect_true_story(rules, edit rng, seed, timed)
 }
 
 // Leaves out one step, and the later ones that then have no match.
