@@ -165,7 +165,7 @@ fn Simulation.due_by_schedule(edit self, deadline: F64) -> Due? {
   })
 }
 
-fn Simulation.due_by_rate(edit self, deadline: F64) -> Due? {
+inline fn Simulation.due_by_rate(edit self, deadline: F64) -> Due? {
   Upcoming { time, rule } = try @upcoming
   if time > deadline { return none }
 
@@ -216,7 +216,8 @@ pub fn Simulation.fire_by(edit self, deadline: F64) -> Firing? {
     }
   }
 
-  Due { time, rule, molecules } = try (@due_by_schedule(deadline) else @due_by_rate(deadline))
+  timed = if @schedule.next_time() is none { none } else { @due_by_schedule(deadline) }
+  Due { time, rule, molecules } = try (timed else @due_by_rate(deadline))
   changed = @model.rules[rule].fire(edit @mixture, molecules)
   @tally.update(@mixture, changed)
   @tethers.update(@mixture, changed)
