@@ -15,6 +15,8 @@ pub fn passes(test: Test, site: Site, molecules: [Size]) -> Bool {
 
 // Unlike a form, this pattern may have its parts in any order.
 pub fn is_match(wanted: Pattern, mixture: Mixture, molecules: [Size]) -> Bool {
+  claim result == wanted.is_match(mixture, molecules)
+
   if molecules.size != wanted.parts.size { return false }
 
   for at, part in wanted.parts {

@@ -54,11 +54,14 @@ pub type Simulation {
   claim @shapes.size == @model.shapes.size
     and every at, shape in @model.shapes { @shapes[at].whole == shape.piece.form }
   claim every tracked in @left_sides + @shapes { @tally.tracks(tracked) }
+  claim is_permutation(@schedule.statements, @model.timed)
   // No match and no count is ever out of date.
   claim @tally.is_current(@mixture) and @tally.are_fresh(@counts, @mixture)
 
 pub fn Simulation.new(take model: Model, seed: u64) -> Simulation {
-  claim if succeeds { identical(result.model, old model) }
+  claim if succeeds {
+    identical(result.model, old model) and result.schedule.finished == 0
+  }
 
   mixture = model.starting_mixture()
   var tally = Tally()
@@ -142,8 +145,8 @@ pub fn Simulation.activity(self, rule: Size) -> F64 {
   @model.rules[rule].rate * F64(@match_count(rule))
 }
 
-// After a timed firing, this replaces a draw that never happened. That biases nothing, since an
-// exponential wait has no memory.
+// Draws the next firing by rate. After a timed firing, that replaces one that never happened, which
+// biases nothing, since an exponential wait has no memory.
 fn Simulation.plan_after(edit self, now: F64) {
   @counts = @tally.counts() else fail Overflow.matches
   activities = List.filled_by(@model.rules.size, rule => @activity(rule))
@@ -156,7 +159,7 @@ fn Simulation.plan_after(edit self, now: F64) {
 
 // In a tie with the upcoming firing, timed ones go first, so that nothing comes between them.
 fn Simulation.due_by_schedule(edit self, deadline: F64) -> Due? {
-  limit = if @upcoming is some(next) and next.time < deadline { next.time } else { deadline }
+  limit = if @upcoming is some(next) { min(next.time, deadline) } else { deadline }
   @schedule.take_due(limit, @model.rules, @mixture, rule => {
     var matches = @tally.matches(@left_sides[rule], @mixture)
     matches.retain(molecules => @model.rules[rule].is_canonical(molecules))
@@ -185,16 +188,36 @@ inline fn Simulation.due_by_rate(edit self, deadline: F64) -> Due? {
 
 // Fires the next rule, unless that would be after the deadline or no rule can fire.
 pub fn Simulation.fire_by(edit self, deadline: F64) -> Firing? {
+  require not deadline.is_nan()
   claim identical(@model, old @model)
   claim if succeeds and result is none { @mixture == old @mixture }
 
-  // No firing that's due is skipped, and none comes early.
-  claim if succeeds and old @upcoming is some(next) {
+  // Unless a timed statement comes first, the firing that was drawn is neither skipped nor early.
+  claim if succeeds
+      and old @upcoming is some(next)
+      and not (old @schedule).has_due(min(next.time, deadline)) {
     if next.time > deadline {
       result is none
     } else {
       result is some(firing) and firing.rule == next.rule
     }
+  }
+
+  // The run never passes a timed statement, and a firing is either the one that was drawn, or has
+  // exactly the time and rule of the statement whose turn it is.
+  claim @schedule.follows(old @schedule, deadline)
+  claim if succeeds and result is none { not @schedule.has_due(deadline) }
+  claim if succeeds and result is some(firing) {
+    if @schedule.has_due(firing.time) {
+      @schedule.is_at(firing.time, firing.rule) and firing.time <= deadline
+    } else {
+      identical(old @upcoming, Upcoming { time: firing.time, rule: firing.rule })
+    }
+  }
+
+  // Nor does it pass the firing that was drawn.
+  claim if succeeds and old @upcoming is some(next) and next.time <= deadline {
+    result is some(firing) and firing.time <= next.time
   }
 
   // A rule only fires on a match of its left side, leaves it as its right side says, and reports
