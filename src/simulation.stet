@@ -215,7 +215,8 @@ pub fn Simulation.fire_by(edit self, deadline: F64) -> Firing? {
     }
   }
 
-  // Nor does it pass the firing that was drawn.
+  // No statement has its turn ahead of an earlier firing, not even to find that it has no match.
+  claim if succeeds and result is some(firing) { @schedule.follows(old @schedule, firing.time) }
   claim if succeeds and old @upcoming is some(next) and next.time <= deadline {
     result is some(firing) and firing.time <= next.time
   }
