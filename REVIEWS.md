@@ -86,3 +86,89 @@ README.md or NOTES.md allows each of these, but they could hurt a user. I tried 
 - A model that's empty, cut short, given twice over, not UTF-8, a folder, a link or a pipe, and a
   full disk for the output.
 - A flash on a chain of two million with its story, and a story of 48,000 steps.
+
+## 2027-01-08, again, at daea723
+This looked where the review above didn't. It found two more bugs, worst first. Both are minutes of
+work where seconds would do, and I saw no wrong answer. The two above are still open.
+
+### 3. A rule that joins a row of seven tiles to a column of seven takes minutes
+
+    molecule Tile(w, e, n, s, dock)
+    start 100 Tile() * 7 by e to w
+    start 100 Tile() * 7 by s to n
+    rule cross: Tile(dock[.], e[1]), Tile(w[1]) * 6 by e to w,
+                Tile(dock[.], s[2]), Tile(n[2]) * 6 by s to n
+            <-> Tile(dock[3], e[1]), Tile(w[1]) * 6 by e to w,
+                Tile(dock[3], s[2]), Tile(n[2]) * 6 by s to n @ 0.01, 1
+    shape crossed: Tile(dock[1]), Tile(dock[1])
+
+Run it with `run MODEL --until 100 --samples 1 --seed 1`.
+
+**Right answer:** the counts in a second or so, since there are 1,400 molecules and about 7,500
+firings. README.md says that a rule with two separate chains of one kind gets slow at 40 in each,
+and then only to load. NOTES.md excuses many pieces, but this has two. If both of the rule's chains
+go from `e` to `w`, the run takes 0.04 s.
+
+**What it did:** it took six minutes. Each extra tile in the chains costs ten times as much or more.
+
+| Tiles in each chain | `check` | `run` |
+|-|-|-|
+| 5 | 0.04 s | 1.5 s |
+| 6 | 0.6 s | 15 s |
+| 7 | 4.5 s | **359 s** |
+| 8 | **78 s and 5.9 GB** | not tried |
+
+### 4. A story of 12 steps takes minutes if the walker has since had many partners
+
+    molecule Walker(foot)
+    molecule Track(prev, next, dock)
+    molecule Probe(x{whole, cut})
+    start 1 Walker(foot[1]), Track(dock[1], next[2]), Track(prev[2]) * 9 by next to prev
+    start 200000 Probe()
+    rule step: Walker(foot[1]), Track(dock[1], next[2]), Track(prev[2], dock[.])
+            -> Walker(foot[1]), Track(dock[.], next[2]), Track(prev[2], dock[1]) @ 1
+    rule leave: Walker(foot[1]), Track(dock[1], next[.])
+             -> Walker(foot[.]), Track(dock[.], next[.]) @ 1
+    rule bind: Walker(foot[.]), Probe(x{whole}[.]) -> Walker(foot[1]), Probe(x{whole}[1]) @ 1
+    rule cut: Walker(foot[1]), Probe(x{whole}[1]) -> Walker(foot[.]), Probe(x{cut}[.]) @ 1
+    shape done: Probe(x{cut})
+
+That's a walker that leaves a track of ten docks, and then cuts probes one at a time. Run it with
+`story MODEL done --after 180000 --until 1e6 --seed 1`.
+
+**Right answer:** a story in about a second. It has 12 steps, and `run` does the same firings in
+0.2 s. Unlike bug 2, there's no local rate and no large assembly.
+
+**What it did:** it printed the 12 steps after nine minutes.
+
+| Time | Firings | `run --until` it | `story --after` it |
+|-|-|-|-|
+| 30000 | 60,000 | 0.1 s | 13 s |
+| 100000 | 199,000 | 0.2 s | **122 s** |
+| 180000 | 360,000 | 0.2 s | **558 s** |
+
+### For the owner to decide
+README.md or NOTES.md allows each of these, but they could hurt a user. I tried each.
+- **Should a story credit fuel that was washed out?** Add fuel at time 10 (`stock` to `fresh`), wash
+  it at 20 (to `gone`), refill it at 30 (to `fresh`) and burn it at 40. The story lists only `add`
+  and `burn`, and says that the burn needs the add at 10, though it couldn't have happened without
+  the refill. By rule 9 the add lasted, since the fuel never went back to `stock`.
+- **Should `story` fill memory while it waits for a shape that never forms?** With 2,100 molecules
+  and a shape that no rule could form, it took 3 GB in 14 s before it exited with 4. That grows with
+  `--until`, so a generous one could use up a laptop's memory in a minute or two.
+- **Should `@ 1,000` be accepted after `<->`?** It's read as the two rates 1 and 0. So someone who
+  means a thousand, and forgets the reverse rate, gets no error.
+
+### What else I tried, and found right
+- About 79,000 stories from random models of up to 9 molecules, with `[_]`, local rates and timed
+  statements, against a separate checker. It got each run's firings from a scratch build that prints
+  them, and whose stories were the same. It checked `needs`, `changes`, that every step lasted, and
+  that each step replays as its own sort with only the steps that it needs, and those that they
+  need. It didn't check that no step or release could be spared.
+- The odds of the random choices, in 207 random models of 3 or 4 molecules, 119 of them with local
+  rates and none with timed statements. Over 1,500 consecutive seeds each, the counts at one time
+  agreed with their exact probabilities.
+- Stories of walkers that wander, queue, hop between tracks and carry cargo, and of growing chains,
+  from runs of up to 2.6 million firings. None took more than about 3 s longer than its run.
+- Models with 2,000 rules, or with 200 local rates, which each ran in 2 s or less.
+- Odd counts, rates, seeds and values of `--until`, a ring of one, and a chain too long for memory.
