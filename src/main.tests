@@ -750,3 +750,43 @@ test "a row that shows a statement's time includes its firings" with scenarios {
 
   expect_output(much_fuel, "run m.rules --until 3 --samples 10 --seed 1", expected)
 }
+
+const flashed_dye = """
+  molecule Dye(s\{ground, excited, relaxed})
+  start 100000 Dye()
+  rule flash: Dye(s\{ground}) -> Dye(s\{excited}) @ 0
+  rule relax: Dye(s\{excited}) -> Dye(s\{relaxed}) @ 1e9
+  at 3600 fire flash
+  shape excited: Dye(s\{excited})
+  """
+
+test "dyes that are flashed late in a run relax at their rate" with scenarios {
+  (until, excited) = each(("3600", 100_000), ("3600.0000000009313", 39_206))
+  expected = "time,excited\n0,0\n3600,{excited}\n"
+  expect_output(flashed_dye, "run m.rules --until {until} --samples 1 --seed 1", expected)
+}
+
+test "a run ends at a late flash, though its dyes would go on blinking" with scenarios {
+  blinking = flashed_dye
+    .replace(`-> Dye(s{relaxed}) @ 1e9`, `<-> Dye(s{relaxed}) @ 1e9, 1e9`)
+    .replace("3600", "86400")
+
+  expected = "time,excited\n0,0\n86400,100000\n"
+  expect_output(blinking, "run m.rules --until 86400 --samples 1 --seed 1", expected)
+}
+
+const slow_lamp = """
+  molecule Lamp(s\{off, on})
+  molecule Dye(s\{excited, relaxed})
+  start 1 Lamp()
+  start 100000 Dye()
+  rule on: Lamp(s\{off}) -> Lamp(s\{on}) @ 1e-4
+  rule relax: Lamp(s\{on}), Dye(s\{excited}) -> Lamp(s\{on}), Dye(s\{relaxed}) @ 1e9
+  shape on: Lamp(s\{on})
+  shape excited: Dye(s\{excited})
+  """
+
+test "fast rules take time after a slow firing too" with scenarios {
+  expected = "time,on,excited\n0,0,100000\n12137.5998679,1,100000\n"
+  expect_output(slow_lamp, "run m.rules --until 12137.599867899895 --samples 1 --seed 1", expected)
+}
