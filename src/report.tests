@@ -50,3 +50,20 @@ test "a statement that's just after a row's time isn't in it" {
   expect rows_of("at 1.0000000000000002 fire flash", until: 1.0, samples: 4)
     == rows_of("", until: 1.0, samples: 4)
 }
+
+// Spacing the rows evenly gives times such as 3300.0000000000005, by when these dyes are all spent.
+test "the row that shows a flash's time has nothing that came after it, however fast" {
+  (until, samples) = (each(6000.0, 86_400.0, 0.7), each(1, 10, 100))
+  for at, row in rows_of("", until, samples) {
+    time = row.cut(',').0
+    sample = model.parse(
+      `molecule A(s{dark, lit, spent}) start 3 A() rule flash: A(s{dark}) -> A(s{lit}) @ 0 `
+        + `rule fade: A(s{lit}) -> A(s{spent}) @ 1e20 shape lit: A(s{lit}) `
+        + "at {time} fire flash"
+    )
+
+    var run = Simulation(sample, seed: 1), lines = List<Text>()
+    write_time_course(edit run, until, samples, line => lines.push(line))
+    expect lines[at + 1] == "{time},3\n"
+  }
+}
