@@ -29,6 +29,11 @@
 13. From then on, rules fire at the rates that the changed mixture gives them.
 14. Before its first timed statement, a run is the same for each seed as it is without any. A model
     with none gives the output that it gave before there were any, and as fast.
+15. Rules fire at their rates however late in a run it is. Moving a flash later, in a mixture where
+    nothing else has happened, doesn't change the counts a given wait after it.
+16. For each seed, `check` and `run` keep their output and their speed, and a story selects the same
+    assembly. Rule 15 outranks this, and the old output in rules 11 and 14, but only once a run's
+    time, multiplied by its total activity, has reached 10^9.
 
 ## Other rules that a user would notice
 - No rule makes or destroys a molecule. Fuel is used up by changing its state.
@@ -57,6 +62,10 @@
   otherwise.
 - A row shows its time to 12 digits. If that rounds it up to or past a timed statement's time, the
   row includes every firing up to that statement's, even if that's just after `--until`.
+- Once a run has reached rule 16's limit, a row that only rounding puts past the time that it shows,
+  as 3300.0000000000005 is past 3300, stops at the time shown. The last row is at `--until` itself.
+- From then on too, a story gives a firing the first time that can be written and isn't earlier, and
+  compares that with `--after` and `--until`. It's the first time at which `run` counts the firing.
 - An assembly is selected by its shape and a time: it's the first of that shape to form from
   `--after` on. It may form at exactly `--after` or exactly `--until`.
 - A story's heading gives the time with the fewest significant digits, six or more, that read back

@@ -268,7 +268,7 @@ test "fast steps after a long wait show different times" with scenarios {
   expect_output(sleeper, "story m.rules gone --after 1000001 --until 1e8 --seed 1", expected)
 }
 
-// After the longest wait, a sleeper's three steps all have the same time.
+// After the longest wait, a sleeper's three steps are closer than a float can show.
 test "the heading's time selects the same assembly again" with scenarios {
   rate = each("1e9", "1", "1e-6", "1e-30")
   story_of = "story sleepers gone --seed {each(1..4)}"
@@ -789,4 +789,28 @@ const slow_lamp = """
 test "fast rules take time after a slow firing too" with scenarios {
   expected = "time,on,excited\n0,0,100000\n12137.5998679,1,100000\n"
   expect_output(slow_lamp, "run m.rules --until 12137.599867899895 --samples 1 --seed 1", expected)
+}
+
+// About 45 dyes relax between one float and the next.
+test "after a late flash, a heading's time selects the same assembly, and run counts it"
+    with scenarios {
+  after = each("0", "3600", "3600.0000000000005", "3600.00000000001")
+  with_tool(() => {
+    write_file(
+      "dyes",
+      flashed_dye.replace("100000", "1000").replace("1e9", "1e11")
+        + ` shape relaxed: Dye(s{relaxed})`,
+    )
+    first = run_command("story dyes relaxed --after {after} --until 4000 --seed 1")
+    time = number_after("at time", first) else panic("it has a heading")
+    expect run_command("story dyes relaxed --after {time} --until {time} --seed 1") == first
+
+    relaxed = (number_after("on firing", first) else panic("it has a heading")) - 1000.0
+    counts = [just_before(time), time].map(until => {
+      rows = run_command("run dyes --until {until} --samples 1 --seed 1").stdout
+      rows.trim().cut_last(',').1?.to_float() else panic("it ends with a count")
+    })
+
+    expect counts[0] == relaxed - 1.0 and counts[1] >= relaxed
+  })
 }

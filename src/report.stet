@@ -21,13 +21,16 @@ pub fn write_time_course<E>(
 
   for sample in 0..=samples {
     time = until * (F64(sample) / F64(samples))
-    run.run_until(time)
     var row = number_text(time)
+    shown = shown_value(row)
+
+    // Spacing the rows may give 3300.0000000000005 for 3300, and fast rules can fire in between.
+    is_overshot = sample < samples and shown < time <= shown * (1.0 + 2.0 * F64.epsilon())
+    if is_overshot { run.run_until(shown) }
+    if not (is_overshot and run.is_past_rounding()) { run.run_until(time) }
 
     // A row for 0.8999999999999999 shows 0.9, so it has to include the statements for 0.9.
-    while run.schedule.next_time() is some(next) and next <= shown_value(row) {
-      run.run_until(next)
-    }
+    while run.schedule.next_time() is some(next) and next <= shown { run.run_until(next) }
 
     for shape in 0..run.model.shapes.size { row.add(",{run.shape_count(shape)}") }
     write("{row}\n")

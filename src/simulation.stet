@@ -1,5 +1,6 @@
 // Fires a model's rules at random, by Gillespie's direct method, and at its set times.
 import random { Rng }
+import ./instant { Instant }
 import ./locality { Locality, Sort }
 import ./mixture { Mixture, Place }
 import ./model { Model }
@@ -8,6 +9,11 @@ import ./schedule { Due, Schedule }
 import ./tally { Tally, Tracked }
 import ./tethers { Tether, Tethers }
 
+// Until the time, multiplied by the total activity, reaches this, rounding to a float only changes
+// a wait by about a ten-millionth of the usual one. Each seed's output depends on that rounding.
+const rounding_limit = 1e9
+
+// The time is rounded up to a float.
 pub data Firing { time: F64, rule: Size, molecules: List<Size>, changed: List<Place> }
 
 pub table Overflow | message: Str {
@@ -15,7 +21,7 @@ pub table Overflow | message: Str {
   rates            | "the rates times the matches add up to too large a number"
 }
 
-type Upcoming { time: F64, rule: Size }
+type Upcoming { time: Instant, rule: Size }
 
 // The matches of its left side that a rule takes, if it only takes one sort.
 type Share { sort: Sort, tether_id: Size }
@@ -94,7 +100,7 @@ pub fn Simulation.new(take model: Model, seed: u64) -> Simulation {
     rng,
   }
 
-  created.plan_after(0.0)
+  created.plan_after(Instant(0.0))
   created
 }
 
@@ -147,19 +153,30 @@ pub fn Simulation.activity(self, rule: Size) -> F64 {
 
 // Draws the next firing by rate. After a timed firing, that replaces one that never happened, which
 // biases nothing, since an exponential wait has no memory.
-fn Simulation.plan_after(edit self, now: F64) {
+fn Simulation.plan_after(edit self, now: Instant) {
   @counts = @tally.counts() else fail Overflow.matches
   activities = List.filled_by(@model.rules.size, rule => @activity(rule))
   total = activities.sum()
   if not total.is_finite() { fail Overflow.rates }
 
   wait = -(1.0 - @rng.float()).ln() / total
-  @upcoming = @rng.weighted(activities).map(rule => Upcoming { time: now + wait, rule })
+  time = if now.is_between_floats() or now.rounded_up() * total >= rounding_limit {
+    now.plus(wait)
+  } else {
+    Instant(now.rounded_up() + wait)
+  }
+
+  @upcoming = @rng.weighted(activities).map(rule => Upcoming { time, rule })
+}
+
+// Whether the run is so late, for how fast it goes, that even a time's last digit matters.
+pub fn Simulation.is_past_rounding(self) -> Bool {
+  @upcoming is some(next) and next.time.is_between_floats()
 }
 
 // In a tie with the upcoming firing, timed ones go first, so that nothing comes between them.
 fn Simulation.due_by_schedule(edit self, deadline: F64) -> Due? {
-  limit = if @upcoming is some(next) { min(next.time, deadline) } else { deadline }
+  limit = if @upcoming is some(next) { min(next.time.rounded_down(), deadline) } else { deadline }
   @schedule.take_due(limit, @model.rules, @mixture, rule => {
     var matches = @tally.matches(@left_sides[rule], @mixture)
     matches.retain(molecules => @model.rules[rule].is_canonical(molecules))
@@ -169,7 +186,8 @@ fn Simulation.due_by_schedule(edit self, deadline: F64) -> Due? {
 }
 
 inline fn Simulation.due_by_rate(edit self, deadline: F64) -> Due? {
-  Upcoming { time, rule } = try @upcoming
+  next = try @upcoming
+  (time, rule) = (next.time.rounded_up(), next.rule)
   if time > deadline { return none }
 
   left = @left_sides[rule]
@@ -195,8 +213,8 @@ pub fn Simulation.fire_by(edit self, deadline: F64) -> Firing? {
   // Unless a timed statement comes first, the firing that was drawn is neither skipped nor early.
   claim if succeeds
       and old @upcoming is some(next)
-      and not (old @schedule).has_due(min(next.time, deadline)) {
-    if next.time > deadline {
+      and not (old @schedule).has_due(min(next.time.rounded_down(), deadline)) {
+    if next.time.rounded_up() > deadline {
       result is none
     } else {
       result is some(firing) and firing.rule == next.rule
@@ -208,17 +226,21 @@ pub fn Simulation.fire_by(edit self, deadline: F64) -> Firing? {
   claim @schedule.follows(old @schedule, deadline)
   claim if succeeds and result is none { not @schedule.has_due(deadline) }
   claim if succeeds and result is some(firing) {
-    if @schedule.has_due(firing.time) {
-      @schedule.is_at(firing.time, firing.rule) and firing.time <= deadline
+    if old @upcoming is some(next) and not @schedule.has_due(next.time.rounded_down()) {
+      identical(firing.time, next.time.rounded_up()) and firing.rule == next.rule
     } else {
-      identical(old @upcoming, Upcoming { time: firing.time, rule: firing.rule })
+      @schedule.is_at(firing.time, firing.rule) and firing.time <= deadline
     }
   }
 
   // No statement has its turn ahead of an earlier firing, not even to find that it has no match.
   claim if succeeds and result is some(firing) { @schedule.follows(old @schedule, firing.time) }
-  claim if succeeds and old @upcoming is some(next) and next.time <= deadline {
-    result is some(firing) and firing.time <= next.time
+  claim if old @upcoming is some(next) {
+    @schedule.follows(old @schedule, next.time.rounded_down())
+  }
+
+  claim if succeeds and old @upcoming is some(next) and next.time.rounded_up() <= deadline {
+    result is some(firing) and firing.time <= next.time.rounded_up()
   }
 
   // A rule only fires on a match of its left side, leaves it as its right side says, and reports
@@ -241,12 +263,13 @@ pub fn Simulation.fire_by(edit self, deadline: F64) -> Firing? {
   }
 
   timed = if @schedule.next_time() is none { none } else { @due_by_schedule(deadline) }
+  drawn = if timed is none { @upcoming?.time } else { none }
   Due { time, rule, molecules } = try (timed else @due_by_rate(deadline))
   changed = @model.rules[rule].fire(edit @mixture, molecules)
   @tally.update(@mixture, changed)
   @tethers.update(@mixture, changed)
   @counts.clear()  // If counting again fails, the old counts mustn't be read.
-  @plan_after(time)
+  @plan_after(drawn else Instant(time))
   Firing { time, rule, molecules, changed }
 }
 

@@ -354,8 +354,8 @@ test "a timed statement that finds no match leaves the run as it was" {
   expect timed.fire_by(5.0) is none
 }
 
-// At so late a time, a wait is lost in rounding.
-test "no firing by rate comes between timed ones, even at the very same time" {
+// At so late a time, a wait is far less than the gap to the next float.
+test "no firing by rate comes between timed ones, however short its wait" {
   var run = simulation_of(
     `start 2 A() rule add: A(s{u}) -> A(s{p}) @ 0 rule look: A() -> A() @ 0 `
       + `rule use: A(s{p}) -> A(s{q}) @ 1 at 1e30 fire add at 1e30 fire look`
@@ -363,7 +363,28 @@ test "no firing by rate comes between timed ones, even at the very same time" {
 
   var fired = List<Size>()
   while run.fire_by(1e30) is some(firing) { fired.push(firing.rule) }
+  expect fired == [0, 0, 1, 1]
+  while run.fire_by(1e30.nextafter(2e30)) is some(firing) { fired.push(firing.rule) }
   expect fired == [0, 0, 1, 1, 2, 2]
+}
+
+test "a timed statement comes before a firing by rate that has exactly its time" {
+  source = `start 1 A() rule use: A(s{u}) -> A(s{p}) @ 1 rule wash: A(s{u}) -> A(s{q}) @ 0`
+  var plain = simulation_of(source)
+  time = plain.fire_by(99.0)?.time else panic("it's used")
+  var timed = simulation_of("{source} at {time} fire wash")
+  expect timed.fire_by(99.0)?.rule == 1
+}
+
+test "each time is rounded to a float until the time, multiplied by the activity, reaches 10^9" {
+  var run = simulation_of(
+    `start 1 A() rule add: A(s{u}) -> A(s{p}) @ 0 rule tick: A(s{p}) -> A(s{p}) @ 10 `
+      + "at 99999990 fire add"
+  )
+
+  while run.fire_by(100_000_010.0) is some(firing) {
+    expect run.is_past_rounding() == (firing.time >= 1e8)
+  }
 }
 
 // Dyes blink and pair up from a flash until a wash, 32 ticks later. Rates are given for one tick.
