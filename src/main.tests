@@ -814,3 +814,26 @@ test "after a late flash, a heading's time selects the same assembly, and run co
     expect counts[0] == relaxed - 1.0 and counts[1] >= relaxed
   })
 }
+
+const minus_zero = """
+  molecule A(x) molecule B(x)
+  start 2 A() start 3 B()
+  rule r: A(x[.]), B(x[.]) <-> A(x[1]), B(x[1]) @ -0 local -0.0, -0e3
+  shape b: B(x[_])
+  """
+
+test "a rate of minus zero prints as 0" with scenarios {
+  expected = """
+    rule       symmetry  matches  rate  activity
+    r                 1        6     0         0
+    r.local           1        0     0         0
+    r.reverse         1        0     0         0
+
+    """
+
+  expect_output(minus_zero, "check m.rules", expected)
+}
+
+test "a time of minus zero prints as 0" with scenarios {
+  expect_output(minus_zero, "run m.rules --until -0 --samples 1 --seed 1", "time,b\n0,0\n0,0\n")
+}
