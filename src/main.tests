@@ -837,3 +837,31 @@ test "a rate of minus zero prints as 0" with scenarios {
 test "a time of minus zero prints as 0" with scenarios {
   expect_output(minus_zero, "run m.rules --until -0 --samples 1 --seed 1", "time,b\n0,0\n0,0\n")
 }
+
+// Z stands for each rate and time that a model or a command can give.
+test "however a zero is written, and wherever, a command prints what it does for 0" with scenarios {
+  zero = each("", "+", "-") + each("0", "0.0", "0e3", "1e-999")
+  source = """
+    molecule A(x, s\{u, p}) start 2 A()
+    rule pair: A(x[.]), A(x[.]) <-> A(x[1]), A(x[1]) @ Z local Z, Z
+    rule flash: A(s\{u}) -> A(s\{p}) @ Z
+    at Z fire flash
+    shape lit: A(s\{p})
+    shape held: A(x[_])
+    """
+
+  command = each(
+    "check m.rules",
+    "run m.rules --until Z --samples 2 --seed 1",
+    "story m.rules lit --after Z --until Z --seed 1",
+    "story m.rules held --after Z --until Z --seed 1",
+  )
+
+  with_tool(() => {
+    write_file("m.rules", source.replace("Z", "0"))
+    plain = run_command(command.replace("Z", "0"))
+    expect plain.exit_code == if command.contains("held") { 4 } else { 0 }
+    write_file("m.rules", source.replace("Z", zero))
+    expect run_command(command.replace("Z", zero)) == plain
+  })
+}
