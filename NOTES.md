@@ -53,6 +53,7 @@
   about what it means.
 - A line, and so a comment, ends at LF, CR LF or CR.
 - A rate may be 0. While nothing can fire, the rows repeat the last counts.
+- Minus zero is accepted as a rate or a time, and prints as `0`.
 - Timed statements come before a firing by rate that has exactly their time, so none comes between
   their firings.
 - A timed statement that finds no match leaves the run as it would have been without it.

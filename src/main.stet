@@ -68,7 +68,8 @@ fn print(text: Str) {
 
 fn print_time_course(loaded: Model, options: RunOptions) {
   var run = Simulation(loaded, seed_or_fresh(options.seed))
-  report.write_time_course(edit run, options.until, options.samples, line => print(line))
+  until = options.until.abs()  // Otherwise -0 would be printed with its sign.
+  report.write_time_course(edit run, until, options.samples, line => print(line))
 }
 
 fn print_story(loaded: Model, shape_name: Str, options: StoryOptions) {

@@ -59,7 +59,10 @@ fn Model.read_start(edit self, edit input: Scanner) {
 
 fn read_rate(edit input: Scanner) -> Rate {
   word = read_number(edit input)
-  if word.text.to_float() is some(number) and Rate.of(number) is some(rate) { return rate }
+  if word.text.to_float() is some(number) and Rate.of(number) is some(rate) {
+    return rate.abs()  // Otherwise -0 would be printed with its sign.
+  }
+
   fail input.error_at(word.offset, "expected a rate of 0 or more, such as 2.5 or 1e-3")
 }
 
