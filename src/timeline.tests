@@ -73,3 +73,28 @@ test "a route's changes follow on and last, and no such route is shorter" (seed:
     }
   }
 }
+
+type Visits = rising | falling | shuffled
+
+// A foot takes a few steps and lets go. Then it holds and releases each of many partners, twice.
+test "a short route is found in good time, however many partners follow it, and in any order" {
+  set_time_limit(30s)
+  var rng = random.new(1), held: List<Size?> = List.filled_by(each(2, 10), dock => some(Size(dock)))
+  step_count = held.size
+  held.push(none)
+  for visits in [Visits.rising, each(Visits.all)] {
+    var partners = List.filled_by(50_000, at => Size(step_count + at))
+    if visits is :falling { partners.reverse() }
+    if visits is :shuffled { rng.shuffle(edit partners) }
+    for partner in partners { held.extend([some(partner), none]) }
+  }
+
+  var changes = Timeline {}
+  foot = Place { molecule: 0, site: 1 }
+  for event, partner in held {
+    changes.add(start: event, :bond(foot, partner.map(molecule => Place { molecule, site: 0 })))
+  }
+
+  expect changes.shortest_route(since: 0, user: held.size - 1)
+    == List.filled_by(step_count, event => Size(event))
+}
