@@ -63,8 +63,10 @@
   otherwise.
 - A row shows its time to 12 digits. If that rounds it up to or past a timed statement's time, the
   row includes every firing up to that statement's, even if that's just after `--until`.
-- Once a run has reached rule 16's limit, a row that only rounding puts past the time that it shows,
-  as 3300.0000000000005 is past 3300, stops at the time shown. The last row is at `--until` itself.
+- A run stops rounding each time to a float when its time, multiplied by its total activity, reaches
+  10^9 if it has had a timed firing, and 10^12 if it hasn't.
+- From then on, a row that only rounding puts past the time that it shows, as 3300.0000000000005 is
+  past 3300, stops at the time shown. The last row is at `--until` itself.
 - From then on too, a story gives a firing the first time that can be written and isn't earlier, and
   compares that with `--after` and `--until`. It's the first time at which `run` counts the firing.
 - An assembly is selected by its shape and a time: it's the first of that shape to form from

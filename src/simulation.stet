@@ -9,9 +9,13 @@ import ./schedule { Due, Schedule }
 import ./tally { Tally, Tracked }
 import ./tethers { Tether, Tethers }
 
-// Until the time, multiplied by the total activity, reaches this, rounding to a float only changes
-// a wait by about a ten-millionth of the usual one. Each seed's output depends on that rounding.
-const rounding_limit = 1e9
+// Each time is rounded to a float, as a seed's output depends on, until the time multiplied by the
+// total activity reaches a limit. At this one, that moves a wait by 1/10,000 of the usual one.
+const usual_rounding_limit = 1e12
+
+// After a timed firing, rounding could make the counts depend on when that was. So it stops as soon
+// as a seed's output is allowed to change.
+const timed_rounding_limit = 1e9
 
 // The time is rounded up to a float.
 pub data Firing { time: F64, rule: Size, molecules: List<Size>, changed: List<Place> }
@@ -49,6 +53,7 @@ pub type Simulation {
   counts: List<i128> = [],
   pub readonly schedule: Schedule,
   rng: Rng,
+  rounding_limit: F64 = usual_rounding_limit,
   // This is drawn as soon as the last firing is done, so that pausing a run doesn't change it.
   upcoming: Upcoming? = none,
 }
@@ -160,7 +165,7 @@ fn Simulation.plan_after(edit self, now: Instant) {
   if not total.is_finite() { fail Overflow.rates }
 
   wait = -(1.0 - @rng.float()).ln() / total
-  time = if now.is_between_floats() or now.rounded_up() * total >= rounding_limit {
+  time = if now.is_between_floats() or now.rounded_up() * total >= @rounding_limit {
     now.plus(wait)
   } else {
     Instant(now.rounded_up() + wait)
@@ -263,6 +268,7 @@ pub fn Simulation.fire_by(edit self, deadline: F64) -> Firing? {
   }
 
   timed = if @schedule.next_time() is none { none } else { @due_by_schedule(deadline) }
+  if timed is not none { @rounding_limit = timed_rounding_limit }
   drawn = if timed is none { @upcoming?.time } else { none }
   Due { time, rule, molecules } = try (timed else @due_by_rate(deadline))
   changed = @model.rules[rule].fire(edit @mixture, molecules)

@@ -376,7 +376,7 @@ test "a timed statement comes before a firing by rate that has exactly its time"
   expect timed.fire_by(99.0)?.rule == 1
 }
 
-test "each time is rounded to a float until the time, multiplied by the activity, reaches 10^9" {
+test "after a timed firing, times are rounded until one, multiplied by the activity, reaches 10^9" {
   var run = simulation_of(
     `start 1 A() rule add: A(s{u}) -> A(s{p}) @ 0 rule tick: A(s{p}) -> A(s{p}) @ 10 `
       + "at 99999990 fire add"
@@ -419,4 +419,15 @@ test "moving a flash later changes nothing a given wait after it" (seed: u64) {
 
     expect late.fire_by(time + wait) is none
   }
+}
+
+test "with no timed firing, they're rounded until that reaches 10^12" (seed: u64) {
+  sample = model.parse(
+    `molecule A(s{u, p}) start 1 A() rule wake: A(s{u}) -> A(s{p}) @ 1e-6 `
+      + `rule tick: A(s{p}) -> A(s{p}) @ 1e6 at 0 fire tick`
+  )
+
+  var run = Simulation(sample, seed)
+  woken = run.fire_by(F64.infinity()) else panic("it wakes")
+  expect run.is_past_rounding() == (woken.time >= 1e6)
 }
