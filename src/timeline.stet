@@ -2,6 +2,7 @@
 //
 // A change lasts until the slot next goes back to what it was just before that change.
 import ./history { History }
+import ./maxima { Maxima }
 import ./steps { Fact, Slot }
 
 // A stretch of the run in which the slot held one fact. It starts with the first event to find it.
@@ -13,6 +14,8 @@ type Occurrences { periods: List<Size> = [], sources: Set<Size> = Set() }
 pub type Timeline {
   periods: List<Period> = [],             // Elsewhere, a period is its position here.
   facts: Map<Fact, Occurrences> = Map(),  // A fact's id is its position here.
+  // For the id of each fact that a search has needed, the expiry of each of its periods.
+  expiries: Map<Size, Maxima> = Map(),
 }
 
 fn Timeline.add(edit self, start: Size, fact: Fact) {
@@ -77,9 +80,48 @@ fn Timeline.lasting_change(self, source_id: Size, needed: Size) -> Size? {
   if @periods[begun].fact_id == @periods[needed].fact_id { begun } else { none }
 }
 
+// The first period that the change which began this one didn't last until.
+fn Timeline.expiry(self, period: Size) -> Size {
+  if period == 0 { return 0 }
+
+  returns = @facts.value_at(@periods[period - 1].fact_id).periods
+  returns.get(returns.partition_point(other => other < period)) else @periods.size
+}
+
+// How many periods before this one have this fact.
+fn Timeline.count_before(self, period: Size, fact_id: Size) -> Size {
+  @facts.value_at(fact_id).periods.partition_point(other => other < period)
+}
+
+fn Timeline.set_hidden(edit self, period: Size, is_hidden: Bool) {
+  fact_id = @periods[period].fact_id
+  @expiries[fact_id].set(
+    @count_before(period, fact_id),
+    if is_hidden { 0 } else { @expiry(period) },
+  )
+}
+
+// Returns each source's `lasting_change`, if that's after `first` and isn't hidden. A free site has
+// a source for each partner that it ever had, which may be too many to try each time.
+fn Timeline.lasting_changes(edit self, first: Size, needed: Size) -> List<Size> {
+  fact_id = @periods[needed].fact_id
+  Occurrences { periods, sources } = @facts.value_at(fact_id)
+  if not @expiries.has(fact_id) {
+    @expiries[fact_id] = Maxima(periods.map(period => @expiry(period)))
+  }
+
+  @expiries[fact_id].above(
+    needed,
+    from: @count_before(first + 1, fact_id),
+    to: @count_before(needed + 1, fact_id),
+  )
+    .map(position => periods[position])
+    .sorted_by(begun => sources.position(@periods[begun - 1].fact_id) else panic("it's a source"))
+}
+
 // Returns the fewest events that take the slot from what it held before `since` to the other fact
 // that it held before `user`, with each change lasting until the next, and the last until `user`.
-pub fn Timeline.shortest_route(self, since: Size, user: Size) -> List<Size> {
+pub fn Timeline.shortest_route(edit self, since: Size, user: Size) -> List<Size> {
   first = @period_before(since)
 
   // A breadth-first search from the end, which maps each event to the next on its route.
@@ -94,13 +136,13 @@ pub fn Timeline.shortest_route(self, since: Size, user: Size) -> List<Size> {
         next = next_of[next]
       }
 
+      for maker in next_of.keys()[1..] { @set_hidden(@period_before(maker + 1), false) }
       return route
     }
 
-    for source_id in @facts.value_at(@periods[needed].fact_id).sources {
-      if @lasting_change(source_id, needed) is some(begun) and begun > first {
-        _ = next_of.get_or_insert(@maker_of(begun), event)
-      }
+    for begun in @lasting_changes(first, needed) {
+      next_of[@maker_of(begun)] = event
+      @set_hidden(begun, true)  // So this search won't come across it again.
     }
 
     at += 1

@@ -47,7 +47,7 @@ test "a change has lasted until the slot goes back to what it replaced" (seed: u
 }
 
 test "a route's changes follow on and last, and no such route is shorter" (seed: u64) {
-  (changes, found) = wandering(seed)
+  var (changes, found) = wandering(seed)
   var rng = random.new(seed)
   since = Size(rng.below(found.size))
 
