@@ -1,0 +1,17 @@
+#!/bin/sh
+# Asks the built program, $PROGRAM, for stories of networks with local rates, in an empty folder.
+set -eu
+
+cat > network.rules <<'END'
+molecule A(l, r, u, d)
+start 300 A()
+rule join: A(r[.]), A(l[.]) <-> A(r[1]), A(l[1]) @ 0.01 local 0.01, 1
+rule cross: A(u[.], r[_]), A(d[.]) -> A(u[1], r[_]), A(d[1]) @ 0.01 local 0.01
+rule part: A(u[1], l[.]), A(d[1]) -> A(u[.], l[.]), A(d[.]) @ 1
+shape x: A(l[_], r[_], u[_], d[_])
+END
+timeout 30 "$PROGRAM" run network.rules --until 30 --samples 3 --seed 1 > counts
+printf 'time,x\n0,0\n10,55\n20,40\n30,37\n' | diff - counts
+
+timeout 30 "$PROGRAM" story network.rules x --after 30 --until 1000 --seed 1 > story
+grep -qx 'x formed at time 30.015408275133918, on firing 14378, from A#172' story
