@@ -1,8 +1,9 @@
 // Follows the bonds as a story is replayed alone, to find the releases that keep a step plain.
 import ./mixture { Mixture, Place }
-import ./paths { Bond, Span }
+import ./paths { Arrival, Bond, Span }
 import ./rule { Rule }
 import ./steps { Step }
+import ./trails { Trails }
 
 pub type Replay {
   start: read Mixture,
@@ -69,14 +70,18 @@ fn Replay.latest_only(self, released: [Bond]) -> List<Bond> {
   latest
 }
 
-// Returns the released bonds that would each be enough to make this plain step local.
-pub fn Replay.sole_cuts(self, step: Step, span: Span) -> List<Bond> {
+// Returns the molecules near each piece. A foot may have lost far more bonds than a track, and a
+// path can be cut from either end, so the side that has lost fewer comes first.
+fn Replay.sides_of(self, span: Span) -> List<Map<Size, Arrival>> {
   var sides = [span.from, span.to].map(
     from => paths.search(from, [], span.max_bonds - 1, @start, place => @partner(place))
   )
 
-  // A foot may have lost far more bonds than a track, and either end finds the same ones.
   sides.sort_by(side => side.keys().sum(molecule => @lost.get(molecule)?.size else 0))
+  sides
+}
+
+fn Replay.cuts_between(self, sides: [Map<Size, Arrival>], step: Step, span: Span) -> List<Bond> {
   var found = List<Bond>()
   for molecule, near in sides[0] {
     for bond, _ in @lost.get(molecule) else continue {
@@ -88,66 +93,100 @@ pub fn Replay.sole_cuts(self, step: Step, span: Span) -> List<Bond> {
   @latest_only(found)
 }
 
-// Whether this released bond has to be gone, given that these are.
-fn Replay.is_implied(self, bond: Bond, cuts: [Bond]) -> Bool {
-  cuts.any(cut => {
-    cut.ends().any(end => bond.ends().has(end)) and @release_of(cut) >= @release_of(bond)
-  })
+// Returns the released bonds that would each be enough to make this plain step local.
+pub fn Replay.sole_cuts(self, step: Step, span: Span) -> List<Bond> {
+  @cuts_between(@sides_of(span), step, span)
 }
 
-// The end of a path that may use released bonds, and the first of those that it used.
-type Trail { molecule: Size, entry: Size? = none, length: Int = 0, released: Bond? = none }
+// For some sites, an event that a step needs. The bonds that they had lost by then have to be gone.
+type Cleared { until: Map<Place, Size> = Map() }
 
-// Returns a released bond of a path that these cuts would leave, if all other released bonds were
-// put back. A site holds one bond, so a path can't leave a molecule where it came in.
-fn Replay.missing_cut(self, step: Step, span: Span, cuts: [Bond]) -> Bond? {
-  var trails = span.from.map(molecule => Trail { molecule }), entries = Set<Place>(), at = 0
-  while trails.get(at) is some(trail) and trail.length < span.max_bonds {
-    molecule = trail.molecule
-    var exits = List<(Bond, Bond?)>()
-    for site in 0..@start.molecules[molecule].sites.size {
-      place = Place { molecule, site }
-      if @partner(place) is some(partner) { exits.push((Bond(place, partner), none)) }
-    }
+fn Cleared.add(edit self, places: [Place], event: Size) {
+  for place in places { @until[place] = max(event, @until.get(place) else event) }
+}
 
-    if @lost.get(molecule) is some(lost) {
-      for bond in reverse lost.keys() {
-        is_open = @partner(bond.one) != bond.other and not is_tested(bond, step)
-        if is_open and not @is_implied(bond, cuts) { exits.push((bond, bond)) }
-      }
-    }
+fn Cleared.has(self, bond: Bond, release: Size) -> Bool {
+  bond.ends().any(end => @until.get(end) is some(event) and release <= event)
+}
 
-    for (bond, released) in exits {
-      (near, far) = bond.ends_from(molecule)
-      if near.site == trail.entry or span.from.has(far.molecule) or not entries.add(far) {
-        continue
-      }
-
-      first = trail.released else released
-      if span.to.has(far.molecule) { return first else panic("the step is plain") }
-      trails.push(Trail {
-        molecule: far.molecule,
-        entry: far.site,
-        length: trail.length + 1,
-        released: first,
-      })
-    }
-
-    at += 1
+fn Replay.cleared_by(self, step: Step, cuts: [Bond]) -> Cleared {
+  var cleared = Cleared {}
+  for slot, _ in step.uses {
+    if slot is :bond(place) { cleared.add([place], step.event_id) }
   }
 
-  none
+  for cut in cuts { cleared.add(cut.ends(), @release_of(cut)) }
+  cleared
+}
+
+// Returns what a site is bound to, and what it would be if a release that isn't needed were undone.
+fn Replay.possible_partners(self, place: Place, cleared: Cleared) -> List<Place> {
+  var found = List<Place>()
+  if @partner(place) is some(partner) { found.push(partner) }
+  for bond, release in @lost.get(place.molecule) else return found {
+    if bond.ends().has(place) and not cleared.has(bond, release) {
+      found.push(if bond.one == place { bond.other } else { bond.one })
+    }
+  }
+
+  found
+}
+
+// A path that's broken in several places needs just one of those releases, and each such path has
+// one at this side. So this puts the side's bonds back, latest first, and returns those it can't.
+fn Replay.cuts_around(self, side: [Size], span: Span, take cleared: Cleared) -> List<Bond> {
+  var withheld = Map<Bond, Size>()
+  for molecule in side {
+    for bond, release in @lost.get(molecule) else continue {
+      if not cleared.has(bond, release) and @partner(bond.one) != bond.other {
+        withheld[bond] = release
+      }
+    }
+  }
+
+  var trails = Trails(span, @start), cuts = List<Bond>()
+  for entry in reverse withheld.entry_list().sorted_by(entry => entry.value) {
+    (bond, release) = (entry.key, entry.value)
+    if cleared.has(bond, release) { continue }
+
+    is_cut = trails.would_join(bond, place => {
+      @possible_partners(place, cleared).filter(partner => not withheld.has(Bond(place, partner)))
+    })
+
+    if is_cut {
+      cuts.push(bond)
+      cleared.add(bond.ends(), release)
+    } else {
+      _ = withheld.swap_remove(bond)
+      trails.allow(bond)
+    }
+  }
+
+  cuts
+}
+
+// Whether a path could go through either site of this bond, if the step only had these cuts.
+fn Replay.is_needed_beside(self, bond: Bond, cuts: [Bond], step: Step, span: Span) -> Bool {
+  cleared = @cleared_by(step, cuts)
+  var trails = Trails(span, @start)
+  bond.ends().any(end => @possible_partners(end, cleared).any(partner => {
+    trails.would_join(Bond(end, partner), place => @possible_partners(place, cleared))
+  }))
 }
 
 // Returns the bonds whose releases this plain step needs, which include those of its own cuts.
 pub fn Replay.all_cuts(self, step: Step, span: Span) -> List<Bond> {
-  var cuts = step.cuts.filter(bond => @has_released(bond)) + @sole_cuts(step, span)
+  sides = @sides_of(span)
+  certain = step.cuts.filter(bond => @has_released(bond)) + @cuts_between(sides, step, span)
+  chosen = @cuts_around(sides[0].keys(), span, @cleared_by(step, certain))
 
-  // A path that's broken in several places needs just one of those releases.
-  certain = cuts.size
-  while @missing_cut(step, span, cuts) is some(bond) { cuts.push(bond) }
-  for at in reverse certain..cuts.size - 1 {
-    if @missing_cut(step, span, cuts[..at] + cuts[at + 1..]) is none { _ = cuts.remove(at) }
+  // A cut stands for its sites' earlier releases too, and one of those may break another's path.
+  var cuts = certain + chosen, trails = Trails(span, @start)
+  cleared = @cleared_by(step, cuts)
+  for bond in chosen {
+    if trails.would_join(bond, place => @possible_partners(place, cleared)) { continue }
+    others = cuts.filter(cut => cut != bond)
+    if not @is_needed_beside(bond, others, step, span) { cuts = others }
   }
 
   @latest_only(cuts)
