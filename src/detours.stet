@@ -128,6 +128,44 @@ fn undo_step(moves: [Move], edit holds: [Bool]) {
   }
 }
 
+// Marks the last step, and each that's the only source of a fact that a marked one needs.
+fn Draft.essential_steps(self, kept: [Int], holds_at_start: [Bool]) -> List<Bool> {
+  var makers = List.filled(holds_at_start.size, List<Int>())
+  for step in kept {
+    for move in @moves[step] {
+      if move.before != move.after { makers[move.after].push(step) }
+    }
+  }
+
+  var is_essential = List.filled(@moves.size, false)
+  is_essential[kept[kept.size - 1]] = true
+  for step in reverse kept {
+    if not is_essential[step] { continue }
+    for move in @moves[step] {
+      sources = makers[move.before]
+      if not holds_at_start[move.before] and sources.partition_point(maker => maker < step) == 1 {
+        is_essential[sources[0]] = true
+      }
+    }
+  }
+
+  is_essential
+}
+
+// Returns the first of these steps and those that can't happen without it, unless one is essential.
+fn Draft.detour_from(self, rest: [Int], holds: [Bool], is_essential: [Bool]) -> List<Int>? {
+  if is_essential[rest[0]] { return none }
+
+  var trial = copy holds, detour: List<Int> = [rest[0]]
+  for step in rest[1..] {
+    if try_step(@moves[step], edit trial) { continue }
+    if is_essential[step] { return none }
+    detour.push(step)
+  }
+
+  detour
+}
+
 // Tries the story without each step in turn, and without the later ones that then can't happen. If
 // the last step still can, they weren't needed.
 fn Draft.shorten(
@@ -136,14 +174,11 @@ fn Draft.shorten(
   take holds: List<Bool>,
   has_lasted: fn(Slot, Int, Int) -> Bool,
 ) -> List<Int> {
+  is_essential = @essential_steps(kept, holds)
   var at = 0
   while at < kept.size - 1 {
-    var trial = copy holds, detour: List<Int> = [kept[at]]
-    for step in kept[at + 1..] {
-      if not try_step(@moves[step], edit trial) { detour.push(step) }
-    }
-
-    if detour.last() != kept.last() and @try_removing(detour, has_lasted) is some(removed) {
+    if @detour_from(kept[at..], holds, is_essential) is some(detour)
+        and @try_removing(detour, has_lasted) is some(removed) {
       // The steps that only served the detour may have been replayed already.
       for step in reverse kept[..at].filter(earlier => removed.has(earlier)) {
         undo_step(@moves[step], edit holds)
