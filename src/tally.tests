@@ -1,4 +1,5 @@
 import ./generated
+import ./pattern { Part, Test }
 import ./reference
 import ./samples { mixture_of, pattern_of, sample_kinds }
 
@@ -92,4 +93,66 @@ test "long pieces are counted exactly, even where they overlap far from their ro
     mixture_of("A() * 13 by x to y, A(x[1], y[1]) * 5 by x to y, A(x[2], y[2]) * 9 by x to y")
 
   expect count_in(whole, mixture) == i128(reference.all_matches(whole, mixture.molecules).size)
+}
+
+// Each even site can hold the next odd one, so tiles have three directions. Site 0 has a state.
+const directions = 3
+
+fn tile_bond(one: Size, other: Size, direction: Size) -> (Place, Place) {
+  (Place { molecule: one, site: 2 * direction }, Place { molecule: other, site: 2 * direction + 1 })
+}
+
+// Adds a chain of tiles that mostly goes one way.
+fn add_chain(edit whole: Pattern, length: Int, edit rng: Rng) {
+  var direction = rng.below(directions)
+  for at in 0..length {
+    tests: List<Test> = if rng.chance(0.05) { [Test { site: 0, state: 0 }] } else { [] }
+    whole.parts.push(Part { kind: 0, tests })
+    if at == 0 { continue }
+    if rng.chance(0.1) { direction = rng.below(directions) }
+    (one, other) = tile_bond(whole.parts.size - 2, whole.parts.size - 1, direction)
+    whole.join(one, other)
+  }
+}
+
+// Binds two tiles in place of any partners that they had, or sets a state. Returns what changed.
+fn rewire(edit mixture: Mixture, edit rng: Rng) -> List<Place> {
+  size = mixture.molecules.size
+  (one, other) = tile_bond(rng.below(size), rng.below(size), rng.below(directions))
+  if rng.chance(0.3) {
+    mixture.set_state(one, rng.below(2))
+    return [one]
+  }
+
+  freed = [one, other].filter_map(place => mixture.site(place).partner)
+  for place in freed { mixture.release(place) }
+  mixture.bind(one, other)
+  freed + [one, other]
+}
+
+// Chains that go different ways could share any of their tiles, in millions of ways.
+test "a few chains are counted exactly and in good time, however they cross" (seed: u64) {
+  var rng = random.new(seed), whole = Pattern {}, mixture = Mixture(), tally = Tally()
+  (chains, longest, tiles) = [(2, 9, 24), (3, 4, 13), (4, 3, 11)][rng.below(3)]
+  for _ in 0..chains {
+    add_chain(edit whole, rng.between(longest / 2, longest), edit rng)
+  }
+
+  for _ in 0..tiles { mixture.add(0, 2 * directions) }
+  for direction in 0..directions {
+    var order = List.filled_by(tiles, tile => Size(tile))
+    rng.shuffle(edit order)
+    for tile, next in order {
+      (one, other) = tile_bond(tile, next, direction)
+      mixture.bind(one, other)
+    }
+  }
+
+  tracked = tally.track(whole, mixture)
+  for _ in 0..6 {
+    expected = reference.all_matches(whole, mixture.molecules)
+    expect tally.counts() is some(counts) and counts[tracked.term_id] == expected.size
+    changed = rewire(edit mixture, edit rng)
+    tally.update(mixture, changed)
+  }
 }
