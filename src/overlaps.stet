@@ -39,22 +39,49 @@ fn glued(take base: Pattern, added: Pattern, positions: [Size]) -> Pattern? {
   base
 }
 
+// This rules out most layouts without the cost of gluing them.
+fn last_part_fits(base: Pattern, added: Pattern, positions: [Size]) -> Bool {
+  target = base.parts.get(positions[positions.size - 1]) else return true
+  part = added.parts[positions.size - 1]
+  target.kind == part.kind and part.tests.all(test => {
+    existing = target.test_of(test.site) else return true
+    merged(existing, moved(test, positions)) is not none
+  })
+}
+
+// A layout has a position for each of the first parts of `added`. This adds one for the next part.
+fn extended(layouts: [List<Size>], base: Pattern, added: Pattern) -> List<List<Size>> {
+  layouts.flat_map(positions => {
+    next_new = base.parts.size + positions.count(position => position >= base.parts.size)
+    choices = List.filled_by(base.parts.size, position => Size(position)) + [Size(next_new)]
+    choices
+      .filter(position => not positions.has(position))
+      .map(position => positions + [position])
+      .filter(
+        longer => last_part_fits(base, added, longer)
+          and glued(copy base, added, longer) is not none
+      )
+  })
+}
+
 // Each pair of a match of `base` and a match of `added` that share a molecule is exactly one match
 // of one of the results.
 pub fn between(base: Pattern, added: Pattern) -> List<Pattern> {
   var layouts: List<List<Size>> = [[]]
-  for _ in added.parts {
-    layouts = layouts.flat_map(positions => {
-      next_new = base.parts.size + positions.count(position => position >= base.parts.size)
-      choices = List.filled_by(base.parts.size, position => Size(position)) + [Size(next_new)]
-      choices
-        .filter(position => not positions.has(position))
-        .map(position => positions + [position])
-        .filter(longer => glued(copy base, added, longer) is not none)
-    })
-  }
-
+  for _ in added.parts { layouts = extended(layouts, base, added) }
   layouts
     .filter(positions => positions.any(position => position < base.parts.size))
     .filter_map(positions => glued(copy base, added, positions))
+}
+
+// Pieces that can only slide along each other have about one overlap for each of their parts. A row
+// and a column could share any of their molecules, which gives them exponentially many.
+pub fn are_many(base: Pattern, added: Pattern) -> Bool {
+  var layouts: List<List<Size>> = [[]]
+  for _ in added.parts {
+    layouts = extended(layouts, base, added)
+    if layouts.size > 3 * (base.parts.size + added.parts.size) { return true }
+  }
+
+  false
 }

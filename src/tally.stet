@@ -3,23 +3,33 @@
 // There are too many such matches to list. But a pattern's count is the count of one piece, times
 // the count of the rest, less the pairs that share a molecule. Those pairs are the matches of other
 // patterns, which have fewer pieces. So every count follows exactly from the census.
+//
+// Where there would be too many of those other patterns, a Disjoint keeps the count instead.
 import random { Rng }
 import ./census { Census }
+import ./disjoint { Disjoint }
 import ./matching
 import ./mixture { Mixture, Place }
 import ./overlaps
 import ./pattern { Pattern }
 import ./pieces { Piece }
 
-// How to count one pattern. `rest` and `overlaps` are the ids of earlier terms.
-type Term { form_id: Size, rest: Size? = none, overlaps: List<Size> = [] }
+// A Disjoint keeps a count for every subset of its pieces, even if most of them never overlap.
+const max_disjoint_pieces = 6
+
+// `rest` and `overlaps` are the ids of earlier terms.
+type Formula { form_id: Size, rest: Size? = none, overlaps: List<Size> = [] }
+
+// How to count one pattern.
+type Term = formula(Formula) | disjoint(position: Size)
 
 pub type Tally {
   census: Census = Census(),
   terms: Map<List<Size>, Term> = Map(),  // The key is the pieces' form ids. The position is an id.
+  disjoints: List<Disjoint> = [],
 }
   claim every form_ids, term in @terms {
-    if form_ids is [form_id] { term == Term { form_id } }
+    if form_ids is [form_id] { term == :formula(Formula { form_id }) }
   }
 
 // A pattern that a Tally tracks.
@@ -34,12 +44,18 @@ pub type Tracked {
 
 pub spec fn Tally.is_current(self, mixture: Mixture) -> Bool { @census.is_current(mixture) }
 
-// What a term comes to, if its first piece is counted afresh and not from the census's roots.
+// What a term comes to, if a formula's first piece is counted afresh and not from the census's
+// roots. A Disjoint's count is taken as it is.
 spec fn Tally.fresh_count(self, term: Term, earlier: [i128], mixture: Mixture) -> Int? {
-  form = try @census.form_at(term.form_id)
+  formula = match term {
+    :formula(known) => known
+    :disjoint(position) => return Int(try (try @disjoints.get(position)).count())
+  }
+
+  form = try @census.form_at(formula.form_id)
   first = form.fresh_count(mixture)
-  pairs = if term.rest is some(rest) { first * count_of(rest, earlier) } else { first }
-  pairs - term.overlaps.sum(overlap => count_of(overlap, earlier))
+  pairs = if formula.rest is some(rest) { first * count_of(rest, earlier) } else { first }
+  pairs - formula.overlaps.sum(overlap => count_of(overlap, earlier))
 }
 
 spec fn count_of(term_id: Size, counts: [i128]) -> Int { counts.get(term_id) else 0 }
@@ -83,6 +99,12 @@ fn side_by_side(found: [Piece]) -> Pattern {
   whole
 }
 
+fn suits_disjoint(found: [Piece]) -> Bool {
+  found.size <= max_disjoint_pieces and any later in 1..found.size {
+    found[..later].any(earlier => overlaps.are_many(found[later].form, earlier.form))
+  }
+}
+
 pub fn Tally.track(edit self, whole: Pattern, mixture: Mixture) -> Tracked {
   require whole.is_well_formed()
   claim result.whole == whole and @tracks(result)
@@ -112,20 +134,26 @@ pub fn Tally.track(edit self, whole: Pattern, mixture: Mixture) -> Tracked {
     return Tracked { whole, term_id, pieces: found, form_ids }
   }
 
-  var term = Term { form_id: form_ids[0] }
+  if suits_disjoint(found) {
+    @terms[form_ids] = :disjoint(@disjoints.size)
+    @disjoints.push(Disjoint(found.map(piece => piece.form), mixture))
+    return Tracked { whole, term_id: @terms.size - 1, pieces: found, form_ids }
+  }
+
+  var formula = Formula { form_id: form_ids[0] }
   if found.size > 1 {
     rest = side_by_side(found[1..])
-    term.rest = @track(rest, mixture).term_id
+    formula.rest = @track(rest, mixture).term_id
     for overlap in overlaps.between(rest, found[0].form) {
       invariant every other: Tracked {
         if (old self).tracks(other) { @tracks(other) }
       }
 
-      term.overlaps.push(@track(overlap, mixture).term_id)
+      formula.overlaps.push(@track(overlap, mixture).term_id)
     }
   }
 
-  @terms[form_ids] = term
+  @terms[form_ids] = :formula(formula)
   Tracked { whole, term_id: @terms.size - 1, pieces: found, form_ids }
 }
 
@@ -141,6 +169,7 @@ pub fn Tally.update(edit self, mixture: Mixture, changed: [Place]) {
   }
 
   @census.update(mixture, changed)
+  for edit kept in @disjoints { kept.update(mixture, changed) }
 }
 
 // Returns the number of matches for each term id, counting symmetric ones separately. It's none if
@@ -154,12 +183,19 @@ pub fn Tally.counts(self) -> List<i128>? {
   for term_id in 0..@terms.size {
     invariant counts.size == term_id
 
-    term = @terms.value_at(term_id)
-    var count = i128(@census.count(term.form_id))
-    if term.rest is some(rest) { count = try count.checked_mul(counts[rest]) }
+    formula = match @terms.value_at(term_id) {
+      :formula(known) => known
+      :disjoint(position) => {
+        counts.push(try @disjoints[position].count())
+        continue
+      }
+    }
+
+    var count = i128(@census.count(formula.form_id))
+    if formula.rest is some(rest) { count = try count.checked_mul(counts[rest]) }
     spec pairs = count
-    for at, overlap in term.overlaps {
-      invariant count == pairs - term.overlaps[..at].sum(done => count_of(done, counts))
+    for at, overlap in formula.overlaps {
+      invariant count == pairs - formula.overlaps[..at].sum(done => count_of(done, counts))
 
       count -= counts[overlap]
     }
