@@ -84,8 +84,8 @@ fn Disjoint.count_with(self, subset: Size, group: Size, molecules: [Size]) -> i1
 // Larger subsets go first, since they need the counts that smaller ones had without the match.
 fn Disjoint.add(edit self, added: Match, take molecules: List<Size>) {
   for subset in reverse 0..@counts.size {
-    @counts[subset] = @count_with(subset, added.group, molecules)
-        ?.checked_add(@counts[subset]) else {
+    gained = @count_with(subset, added.group, molecules)
+    @counts[subset] = gained?.checked_add(@counts[subset]) else {
       @has_overflowed = true
       return
     }

@@ -74,8 +74,8 @@ pub fn between(base: Pattern, added: Pattern) -> List<Pattern> {
     .filter_map(positions => glued(copy base, added, positions))
 }
 
-// Pieces that can only slide along each other have about one overlap for each of their parts. A row
-// and a column could share any of their molecules, which gives them exponentially many.
+// Pieces that can only slide along each other have about one overlap for each of their parts. Long
+// chains that could close a ring have far more, and a row and a column have exponentially many.
 pub fn are_many(base: Pattern, added: Pattern) -> Bool {
   var layouts: List<List<Size>> = [[]]
   for _ in added.parts {

@@ -9,8 +9,9 @@ import ./schedule { Due, Schedule }
 import ./tally { Tally, Tracked }
 import ./tethers { Tether, Tethers }
 
-// Each time is rounded to a float, as a seed's output depends on, until the time multiplied by the
-// total activity reaches a limit. At this one, that moves a wait by 1/10,000 of the usual one.
+// A seed's output depends on each time being rounded to a float. That stops when the time
+// multiplied by the total activity reaches this, where it would move a firing by 1/10,000 of the
+// mean wait.
 const usual_rounding_limit = 1e12
 
 // After a timed firing, rounding could make the counts depend on when that was. So it stops as soon
