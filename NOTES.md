@@ -1,9 +1,7 @@
 # Notes
 
 ## Open questions
-- What should `at TIME fire RULE` do with matches that compete, such as two walkers that want one
-  dock? Firing on both would break rule 8. For now they take their turns in a random order, and one
-  that's no longer a match at its turn is skipped.
+None.
 
 ## Rules that must always hold
 1. A site holds at most one bond, and every bond is recorded at both ends.
@@ -97,6 +95,9 @@
 - Counts are exact. A run stops with exit code 1 if counting would pass about 10^38, or if the total
   activity is too large for a float.
 - Only memory limits a model's size, at 150 to 500 bytes a molecule, with the most for a story about
-  one long chain, and more for local rates. A rule with many separate pieces that could match the
-  same molecules takes time that grows exponentially with their number.
-- Very large rules and shapes needn't be fast.
+  one long chain, and more for local rates or a rule with separate chains. A rule with many separate
+  pieces that could match the same molecules takes time that grows exponentially with their number.
+- Very large rules and shapes needn't be fast. A rule that joins a row of eight tiles to a column of
+  eight isn't very large, whether or not the mixture's rows and columns share tiles.
+- A short story takes little longer than its run, however many partners a site has had. One of a
+  network of a few hundred molecules takes seconds, even if its local rates have no `within`.

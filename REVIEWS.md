@@ -1,4 +1,6 @@
 # Reviews
+The four bugs below have since been fixed. The owner has settled each of the questions as the
+program behaved then.
 
 ## 2027-01-08, at 5ced096
 Two bugs, worst first.
