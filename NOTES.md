@@ -99,5 +99,5 @@ None.
   pieces that could match the same molecules takes time that grows exponentially with their number.
 - Very large rules and shapes needn't be fast. A rule that joins a row of eight tiles to a column of
   eight isn't very large, whether or not the mixture's rows and columns share tiles.
-- A short story takes little longer than its run, however many partners a site has had. One of a
+- A short story takes a few times as long as its run, however many partners a site has had. One of a
   network of a few hundred molecules takes seconds, even if its local rates have no `within`.
