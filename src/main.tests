@@ -1,5 +1,6 @@
 // These tests run the real main on a simulated machine.
 import server/scenarios { CommandResult, run_command, start_command, write_file }
+import ./story_table
 
 const walker: Str = embed "../examples/walker.rules"
 const tethered: Str = embed "../examples/tethered.rules"
@@ -519,7 +520,7 @@ fn story_rows(source: Str, shape: Str) -> List<Text> {
   with_tool(() => {
     write_file("m.rules", source)
     told = run_command("story m.rules {shape} --until 1000 --seed 1")
-    rows = told.stdout.lines()[3..].map(line => line.words().list()[2..].join(" "))
+    rows = story_table.rows(told.stdout).map(row => "{row.rule} {row.needs} {row.changes}")
   })
 
   rows

@@ -9,6 +9,7 @@ import ./samples
 import ./schedule { Timed }
 import ./simulation { Simulation }
 import ./story_report
+import ./story_table
 
 fn first_shape_formed(parsed: model.Model, seed: u64, after: F64 = 0.0) -> Formation {
   var run = Simulation(parsed, seed)
@@ -402,10 +403,8 @@ fn needs_are_enough(
 fn expect_enough_needs(seed: u64) {
   (formation, sample, rules) = signal_run(seed) else return
   story = tell(formation, sample.rules)
-  needs = story_report.describe("lit", formation, story, sample).lines()[3..].map(row => {
-    row.words().list()[3].split(',').filter_map(number => number.to_int()).map(number => number - 1)
-  })
-
+  rows = story_table.rows(story_report.describe("lit", formation, story, sample))
+  needs = rows.map(row => row.needed_steps().map(number => number - 1))
   for at in 0..story.size {
     expect needs_are_enough(at, story, needs, formation.history.start.molecules, rules)
   }

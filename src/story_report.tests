@@ -5,8 +5,8 @@ import ./pattern { Pattern }
 import ./reference
 import ./simulation { Simulation }
 import ./story { tell }
+import ./story_table { Row }
 
-type Row { number: Text, time: Text, rule: Text, needs: Text, changes: Text }
 type Graph = List<Molecule>
 
 fn printed_rows(formation: Formation, sample: Model) -> List<Row> {
@@ -15,16 +15,7 @@ fn printed_rows(formation: Formation, sample: Model) -> List<Row> {
     .map(molecule => molecule_name(formation.history.start.molecules, molecule))
   expect printed.lines()[0].ends_with("from {members.join(", ")}")
 
-  printed.lines()[3..].map(line => {
-    cells = line.words().list()
-    Row {
-      number: cells[0],
-      time: cells[1],
-      rule: cells[2],
-      needs: cells[3],
-      changes: cells[4..].join(" "),
-    }
-  })
+  story_table.rows(printed)
 }
 
 test "a step needs the latest step to change what it tests, and not one that only looked" {
@@ -130,7 +121,7 @@ test "each row says what a replay of the story needs and changes" (seed: u64) {
     row = rows[at]
     expect row.number == "{at + 1}"
     expect row.time.to_float() is some(time) and (time / event.time - 1.0).abs() < 1e-5
-    expect row.needs.split(',').filter_map(need => need.to_int()) == needed.keys().sorted()
+    expect row.needed_steps() == needed.keys().sorted()
     expect from_both_ends(row.changes) == differences(graphs[at], graphs[at + 1])
   }
 }
@@ -174,7 +165,7 @@ fn lamp_rows(start: Str, rules: Str, stage: Str, seed: u64) -> List<Text> {
     else panic("the shape forms")
 
   printed = describe("lit", formation, tell(formation, sample.rules), sample)
-  printed.lines()[3..].map(line => line.words().list()[2..4].join(" "))
+  story_table.rows(printed).map(row => "{row.rule} {row.needs}")
 }
 
 // A rule that changes one link, and moves the head on from one stage to the next.
