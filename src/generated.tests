@@ -12,6 +12,11 @@ import ./schedule { Timed }
 
 pub data Sides { left: Pattern, right: Pattern, locality: Locality? = none }
 
+// Returns the plain rule and the local one that a local rate makes of these sides.
+pub fn Sides.of_each_sort(self, max_bonds: Int) -> List<Sides> {
+  Sort.all.map(sort => Sides { ..self, locality: Locality { sort, max_bonds } })
+}
+
 // Returns parts whose tests only say what's mentioned, and not yet how.
 fn outline(edit rng: Rng, size: Int, mention_chance: F64) -> Pattern {
   var parts = List<Part>()
@@ -165,8 +170,7 @@ pub fn tethered_rules(edit rng: Rng) -> List<Sides> {
 
   (random_rules(edit rng) + [signal]).flat_map(sides => {
     if pieces.split(sides.left).size != 2 { return [sides] }
-    max_bonds = random_limit(edit rng)
-    Sort.all.map(sort => Sides { ..sides, locality: Locality { sort, max_bonds } })
+    sides.of_each_sort(random_limit(edit rng))
   })
 }
 

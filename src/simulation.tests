@@ -1,7 +1,8 @@
 import ./generated { Sides }
-import ./locality { Locality, any_length }
+import ./locality { any_length }
 import ./reference
 import ./samples { pattern_of }
+import ./written { LocalRate, WrittenModel }
 
 const pairing = "rule pair: A(x[.]), A(x[.]) <-> A(x[1]), A(x[1])"
 
@@ -91,20 +92,13 @@ const polymer_shapes: List<Text> = [
 
 test "counts stay fresh through 3,000 firings among chains and rings of 30 molecules" {
   set_time_limit(120s)
-  var source = `molecule A(x, y, s{u, p}) start 22 A() start 8 A(s{p})` + "\n"
-  for at, (left, right, rate) in polymer_rules {
-    source.add("rule r{at}: {left} -> {right} @ {rate}\n")
-  }
+  var polymers = WrittenModel(`start 22 A() start 8 A(s{p})`)
+  for (left, right, rate) in polymer_rules { polymers.add_rule(left, right, rate) }
 
-  for at, shape in polymer_shapes { source.add("shape s{at}: {shape}\n") }
-  rules = polymer_rules.map(((left, right, _)) => Sides {
-    left: pattern_of(left),
-    right: pattern_of(right),
-  })
-
-  var run = Simulation(model.parse(source), seed: 1), fired = Set<Size>(), seen = Set<Size>()
+  var run = Simulation(polymers.parse(polymer_shapes), seed: 1)
+  var fired = Set<Size>(), seen = Set<Size>()
   for _ in 0..300 {
-    fired.extend(follow_with_reference(edit run, rules, firings: 10))
+    fired.extend(follow_with_reference(edit run, polymers.rules, firings: 10))
     for shape in 0..polymer_shapes.size {
       if run.shape_count(shape) > 0 { seen.add(shape) }
     }
@@ -117,21 +111,20 @@ test "counts stay fresh through 3,000 firings among chains and rings of 30 molec
 test "each sort's count stays fresh through 1,000 firings among chains and rings" {
   set_time_limit(120s)
   max_bonds = each(1, 3, any_length)
-  var source = `molecule A(x, y, s{u, p}) start 2 A() * 6 by x to y start 4 A(s{p})` + "\n"
-  var rules = List<Sides>()
-  for at, (left, right, rate) in polymer_rules {
-    sides = Sides { left: pattern_of(left), right: pattern_of(right) }
-    source.add("rule r{at}: {left} -> {right} @ {rate}\n")
-    if pieces.split(sides.left).size == 2 {
-      source.add("local {rate} within {max_bonds}\n")
-      rules.extend(Sort.all.map(sort => Sides { ..sides, locality: Locality { sort, max_bonds } }))
-    } else {
-      rules.push(sides)
-    }
+  var polymers = WrittenModel(`start 2 A() * 6 by x to y start 4 A(s{p})`)
+  for (left, right, rate) in polymer_rules {
+    has_two_pieces = pieces.split(pattern_of(left)).size == 2
+    polymers.add_rule(
+      left,
+      right,
+      rate,
+      if has_two_pieces { LocalRate { rate, max_bonds } } else { none },
+    )
   }
 
-  var run = Simulation(model.parse(source), seed: 1)
-  expect Set.of(follow_with_reference(edit run, rules, firings: 1000)).size == rules.size
+  var run = Simulation(polymers.parse(), seed: 1)
+  fired = follow_with_reference(edit run, polymers.rules, firings: 1000)
+  expect Set.of(fired).size == polymers.rules.size
 }
 
 test "five molecules make ten pairs, and stop at two dimers" {

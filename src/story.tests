@@ -1,6 +1,5 @@
 import random
 import ./generated { Sides }
-import ./locality { Locality, Sort }
 import ./paths { Bond }
 import ./reference
 import ./model
@@ -10,6 +9,7 @@ import ./schedule { Timed }
 import ./simulation { Simulation }
 import ./story_report
 import ./story_table
+import ./written { LocalRate, WrittenModel }
 
 fn first_shape_formed(parsed: model.Model, seed: u64, after: F64 = 0.0) -> Formation {
   var run = Simulation(parsed, seed)
@@ -305,28 +305,21 @@ test "a local step needs a path that's within its limit, though a longer one was
 // Links join, part and pass a signal on, with a rate for each sort. They start in chains and a
 // ring, so a signal is often plain only because of a release.
 fn signal_model(edit rng: random.Rng) -> (model.Model, List<Sides>) {
-  var source =
-    `molecule A(x, y, s{u, p}) start 1 A(s{p}), A(x[1], y[1]) * 4 by x to y, A() * 4 by x to y`
-  var rules = List<Sides>()
-  for at, (left, right) in [
-    ("A(x[1]), A(y[1])", "A(x[.]), A(y[.])"),
-    (`A(s{p})`, `A(s{u})`),
+  var links = WrittenModel(`start 1 A(s{p}), A(x[1], y[1]) * 4 by x to y, A() * 4 by x to y`)
+  for (left, right) in [("A(x[1]), A(y[1])", "A(x[.]), A(y[.])"), (`A(s{p})`, `A(s{u})`)] {
+    links.add_rule(left, right, rate: 0.1 + rng.float())
+  }
+
+  for (left, right) in [
     ("A(x[.]), A(y[.])", "A(x[1]), A(y[1])"),
     (`A(s{p}), A(s{u})`, `A(s{p}), A(s{p})`),
   ] {
-    sides = Sides { left: samples.pattern_of(left), right: samples.pattern_of(right) }
-    source.add(" rule r{at}: {left} -> {right} @ {0.1 + rng.float()}")
-    if at < 2 {
-      rules.push(sides)
-      continue
-    }
-
+    rate = 0.1 + rng.float()
     max_bonds = generated.random_limit(edit rng)
-    source.add(" local {rng.below(2)} within {max_bonds}")
-    rules.extend(Sort.all.map(sort => Sides { ..sides, locality: Locality { sort, max_bonds } }))
+    links.add_rule(left, right, rate, LocalRate { rate: F64(rng.below(2)), max_bonds })
   }
 
-  (model.parse(source + ` shape lit: A(s{p}) * 3 by x to y`), rules)
+  (links.parse(shapes: [`A(s{p}) * 3 by x to y`]), links.rules)
 }
 
 fn signal_run(seed: u64) -> (Formation, model.Model, List<Sides>)? {
