@@ -22,17 +22,19 @@ const lamp = """
   shape lit: Lamp(s\{lit})
   """
 
-fn with_tool(scene: fn()) {
-  scenarios.run(
-    main,
-    autostart: false,
-    files: [("dimers", dimers), ("walker", walker), ("lamp", lamp)],
-    scene,
-  )
+// Runs a scene on a machine that has this model in m.rules.
+fn with_model(source: Str, scene: fn()) {
+  scenarios.run(main, autostart: false, files: [("m.rules", source)], scene)
 }
 
-fn refusal(exit_code: u8, message: Str) -> CommandResult {
-  CommandResult { exit_code, stderr: "walkers: {message}\n" }
+fn expect_output(source: Str, command: Str, stdout: Str) {
+  with_model(source, () => { expect run_command(command) == CommandResult { stdout } })
+}
+
+fn expect_refusal(source: Str, command: Str, exit_code: u8, message: Str) {
+  with_model(source, () => {
+    expect run_command(command) == CommandResult { exit_code, stderr: "walkers: {message}\n" }
+  })
 }
 
 test "check lists each rule's distinct matches" with scenarios {
@@ -42,9 +44,7 @@ test "check lists each rule's distinct matches" with scenarios {
 
     """
 
-  with_tool(() => {
-    expect run_command("check dimers") == CommandResult { stdout: expected }
-  })
+  expect_output(dimers, "check m.rules", expected)
 }
 
 test "check gives each rule its own matches and activity" with scenarios {
@@ -56,60 +56,51 @@ test "check gives each rule its own matches and activity" with scenarios {
 
     """
 
-  with_tool(() => {
-    expect run_command("check walker") == CommandResult { stdout: expected }
-  })
+  expect_output(walker, "check m.rules", expected)
 }
 
 test "run prints a row for each sample, even once nothing can fire" with scenarios {
-  with_tool(() => {
-    expect run_command("run dimers --until 100 --samples 3 --seed 1") == CommandResult {
-      stdout: "time,single,dimer\n0,41,0\n33.3333333333,1,20\n66.6666666667,1,20\n100,1,20\n",
-    }
-  })
+  expected = "time,single,dimer\n0,41,0\n33.3333333333,1,20\n66.6666666667,1,20\n100,1,20\n"
+  expect_output(dimers, "run m.rules --until 100 --samples 3 --seed 1", expected)
 }
 
 test "every walker in the example arrives, on four units of fuel" with scenarios {
-  with_tool(() => {
-    expect run_command("run walker --until 30 --samples 1 --seed 1") == CommandResult {
-      stdout: "time,at_start,both_feet_down,arrived,fuel\n0,100,0,0,1000\n30,0,0,100,600\n",
-    }
-  })
+  expected = "time,at_start,both_feet_down,arrived,fuel\n0,100,0,0,1000\n30,0,0,100,600\n"
+  expect_output(walker, "run m.rules --until 30 --samples 1 --seed 1", expected)
 }
 
 test "a run without a seed says how to repeat it" with scenarios {
-  with_tool(() => {
-    first = run_command("run dimers --until 0.1")
+  with_model(dimers, () => {
+    first = run_command("run m.rules --until 0.1")
     option = first.stderr.trim().trim_prefix("walkers: using ")
-    expect run_command("run dimers --until 0.1 {option}") == CommandResult { stdout: first.stdout }
-    expect run_command("run dimers --until 0.1 --seed 1").stdout != first.stdout
+    expect run_command("run m.rules --until 0.1 {option}") == CommandResult { stdout: first.stdout }
+    expect run_command("run m.rules --until 0.1 --seed 1").stdout != first.stdout
   })
 }
 
 test "a bad model exits with 1" with scenarios {
-  with_tool(() => {
-    write_file("typo", "molecule A(x)\nstart 1 B()")
-    expect run_command("run typo --until 1")
-      == refusal(1, "typo:2:9: the model has no molecule named B")
-
-    write_file("fast", dimers.replace("0.5", "1e308"))
-    expect run_command("run fast --until 1 --seed 1")
-      == refusal(1, "the rates times the matches add up to too large a number")
-  })
+  typo = "molecule A(x)\nstart 1 B()"
+  expect_refusal(typo, "run m.rules --until 1", 1, "m.rules:2:9: the model has no molecule named B")
+  expect_refusal(
+    dimers.replace("0.5", "1e308"),
+    "run m.rules --until 1 --seed 1",
+    1,
+    "the rates times the matches add up to too large a number",
+  )
 }
 
 test "a bad command line exits with 2" with scenarios {
-  with_tool(() => {
-    expect run_command("run x --until 1") == refusal(2, "\"x\": no such file or folder")
+  expect_refusal(dimers, "run x --until 1", 2, "\"x\": no such file or folder")
+  with_model(dimers, () => {
     for options in ["", "--until -1", "--until nan", "--until inf", "--until 1 --samples 0"] {
-      expect run_command("run dimers {options}").exit_code == 2
+      expect run_command("run m.rules {options}").exit_code == 2
     }
   })
 }
 
 test "lost output exits with 3" with scenarios {
-  with_tool(() => {
-    process = start_command("run dimers --until 1")
+  with_model(dimers, () => {
+    process = start_command("run m.rules --until 1")
     process.close_output()
     expect process.wait_for_exit(1m) == 3
   })
@@ -136,11 +127,7 @@ test "story lists the steps, what each needed and what it changed" with scenario
 
     """
 
-  with_tool(() => {
-    write_file("courier", courier)
-    expect run_command("story courier arrived --until 99 --seed 1")
-      == CommandResult { stdout: expected }
-  })
+  expect_output(courier, "story m.rules arrived --until 99 --seed 1", expected)
 }
 
 test "the example's story is the one in the README" with scenarios {
@@ -158,22 +145,23 @@ test "the example's story is the one in the README" with scenarios {
 
     """
 
-  with_tool(() => {
-    expect run_command("story walker arrived --until 8 --seed 1")
-      == CommandResult { stdout: expected }
-  })
+  expect_output(walker, "story m.rules arrived --until 8 --seed 1", expected)
 }
 
 test "story says why it has none to tell" with scenarios {
-  with_tool(() => {
-    write_file("courier", courier)
-    expect run_command("story courier standing --until 99 --seed 1")
-      == refusal(4, "no firing formed standing from time 0 to 99")
-    expect run_command("story courier lost --until 1")
-      == refusal(2, "the model has no shape named lost")
-    expect run_command("story courier arrived --after 2 --until 1")
-      == refusal(2, "--after is later than --until (see --help)")
-  })
+  expect_refusal(
+    courier,
+    "story m.rules standing --until 99 --seed 1",
+    4,
+    "no firing formed standing from time 0 to 99",
+  )
+  expect_refusal(courier, "story m.rules lost --until 1", 2, "the model has no shape named lost")
+  expect_refusal(
+    courier,
+    "story m.rules arrived --after 2 --until 1",
+    2,
+    "--after is later than --until (see --help)",
+  )
 }
 
 // Firings are numbered from 1, as they are in a story.
@@ -192,29 +180,33 @@ fn number_after(words: Str, told: CommandResult) -> F64? {
 }
 
 fn selected_firing(options: Str) -> Int? {
-  (try number_after("on firing", run_command("story lamp {options} --seed 7"))).to_int()
+  (try number_after("on firing", run_command("story m.rules {options} --seed 7"))).to_int()
 }
 
 test "story selects the first assembly from --after to --until, both included" with scenarios {
   fifth = lamp_firing_time(5, seed: 7)
-  with_tool(() => {
+  with_model(lamp, () => {
     expect selected_firing("lit --until 99") == 1
     expect selected_firing("lit --after {fifth} --until 99") == 5
     expect selected_firing("lit --after {just_after(fifth)} --until 99") == 7
     expect selected_firing("lit --after {fifth} --until {fifth}") == 5
-
-    early = just_before(fifth)
-    expect run_command("story lamp lit --after {early} --until {early} --seed 7")
-      == refusal(4, "no firing formed lit from time {early} to {early}")
   })
+
+  early = just_before(fifth)
+  expect_refusal(
+    lamp,
+    "story m.rules lit --after {early} --until {early} --seed 7",
+    4,
+    "no firing formed lit from time {early} to {early}",
+  )
 }
 
 test "an assembly that's there at the start has a story once it forms again" with scenarios {
-  with_tool(() => { expect selected_firing("dark --until 99") == 2 })
+  with_model(lamp, () => { expect selected_firing("dark --until 99") == 2 })
 }
 
 fn is_lit_at(time: F64, seed: u64) -> Bool {
-  counts = run_command("run lamp --until {time} --samples 3 --seed {seed}")
+  counts = run_command("run m.rules --until {time} --samples 3 --seed {seed}")
   expect counts.exit_code == 0
   counts.stdout.ends_with(",0,1\n")
 }
@@ -222,27 +214,20 @@ fn is_lit_at(time: F64, seed: u64) -> Bool {
 test "run's count rises at the very time that story gives for the same seed" with scenarios {
   seed: u64 = each(0, 1, 2, 1 << 32, u64.max_value())
   third = lamp_firing_time(3, seed)
-  with_tool(() => {
-    told = run_command("story lamp lit --after {third} --until 99 --seed {seed}")
+  with_model(lamp, () => {
+    told = run_command("story m.rules lit --after {third} --until 99 --seed {seed}")
     expect number_after("at time", told) == third
     expect is_lit_at(third, seed) and not is_lit_at(just_before(third), seed)
   })
 }
 
 test "a story without a seed says how to repeat it, and the next has another" with scenarios {
-  with_tool(() => {
-    first = run_command("story lamp lit --until 99")
+  with_model(lamp, () => {
+    first = run_command("story m.rules lit --until 99")
     option = first.stderr.trim().trim_prefix("walkers: using ")
-    expect run_command("story lamp lit --until 99 {option}")
+    expect run_command("story m.rules lit --until 99 {option}")
       == CommandResult { stdout: first.stdout }
-    expect run_command("story lamp lit --until 99").stdout != first.stdout
-  })
-}
-
-fn expect_output(source: Str, command: Str, stdout: Str) {
-  with_tool(() => {
-    write_file("m.rules", source)
-    expect run_command(command) == CommandResult { stdout }
+    expect run_command("story m.rules lit --until 99").stdout != first.stdout
   })
 }
 
@@ -272,9 +257,8 @@ test "fast steps after a long wait show different times" with scenarios {
 // After the longest wait, a sleeper's three steps are closer than a float can show.
 test "the heading's time selects the same assembly again" with scenarios {
   rate = each("1e9", "1", "1e-6", "1e-30")
-  story_of = "story sleepers gone --seed {each(1..4)}"
-  with_tool(() => {
-    write_file("sleepers", sleeper.replace("1e-6", rate).replace("start 1", "start 5"))
+  story_of = "story m.rules gone --seed {each(1..4)}"
+  with_model(sleeper.replace("1e-6", rate).replace("start 1", "start 5"), () => {
     first = run_command("{story_of} --until 1e40")
     time = first.stdout.words().get(4)?.trim_suffix(",") else panic("it has a heading")
     expect run_command("{story_of} --after {time} --until {time}") == first
@@ -517,8 +501,7 @@ test "a new bond makes far molecules local, up to the limit" with scenarios {
 // Returns each row of a story without its time.
 fn story_rows(source: Str, shape: Str) -> List<Text> {
   var rows = List<Text>()
-  with_tool(() => {
-    write_file("m.rules", source)
+  with_model(source, () => {
     told = run_command("story m.rules {shape} --until 1000 --seed 1")
     rows = story_table.rows(told.stdout).map(row => "{row.rule} {row.needs} {row.changes}")
   })
@@ -574,13 +557,12 @@ const docking = """
   """
 
 test "a local rate on a direction with one piece names that direction" with scenarios {
-  with_tool(() => {
-    write_file("m.rules", docking)
-    expect run_command("check m.rules") == refusal(
-      1,
-      "m.rules:4:6: in rule dock.reverse, a local rate needs a left side of exactly two pieces",
-    )
-  })
+  expect_refusal(
+    docking,
+    "check m.rules",
+    1,
+    "m.rules:4:6: in rule dock.reverse, a local rate needs a left side of exactly two pieces",
+  )
 }
 
 test "the tethered example's table and story are those in the README" with scenarios {
@@ -710,17 +692,18 @@ const two_pieces = """
   """
 
 test "a timed statement's unsuitable or unknown rule is named" with scenarios {
-  with_tool(() => {
-    write_file("m.rules", "{two_pieces}\nat 5 fire tether\n")
-    expect run_command("check m.rules") == refusal(
-      1,
-      "m.rules:5:11: to fire at a set time, rule tether needs a left side of one piece",
-    )
-
-    write_file("m.rules", "{two_pieces}\nat 5 fire rinse\n")
-    expect run_command("check m.rules")
-      == refusal(1, "m.rules:5:11: no rule named rinse has been declared")
-  })
+  expect_refusal(
+    "{two_pieces}\nat 5 fire tether\n",
+    "check m.rules",
+    1,
+    "m.rules:5:11: to fire at a set time, rule tether needs a left side of one piece",
+  )
+  expect_refusal(
+    "{two_pieces}\nat 5 fire rinse\n",
+    "check m.rules",
+    1,
+    "m.rules:5:11: no rule named rinse has been declared",
+  )
 }
 
 const much_fuel = """
@@ -796,19 +779,15 @@ test "fast rules take time after a slow firing too" with scenarios {
 test "after a late flash, a heading's time selects the same assembly, and run counts it"
     with scenarios {
   after = each("0", "3600", "3600.0000000000005", "3600.00000000001")
-  with_tool(() => {
-    write_file(
-      "dyes",
-      flashed_dye.replace("100000", "1000").replace("1e9", "1e11")
-        + ` shape relaxed: Dye(s{relaxed})`,
-    )
-    first = run_command("story dyes relaxed --after {after} --until 4000 --seed 1")
+  dyes = flashed_dye.replace("100000", "1000").replace("1e9", "1e11")
+  with_model(dyes + ` shape relaxed: Dye(s{relaxed})`, () => {
+    first = run_command("story m.rules relaxed --after {after} --until 4000 --seed 1")
     time = number_after("at time", first) else panic("it has a heading")
-    expect run_command("story dyes relaxed --after {time} --until {time} --seed 1") == first
+    expect run_command("story m.rules relaxed --after {time} --until {time} --seed 1") == first
 
     relaxed = (number_after("on firing", first) else panic("it has a heading")) - 1000.0
     counts = [just_before(time), time].map(until => {
-      rows = run_command("run dyes --until {until} --samples 1 --seed 1").stdout
+      rows = run_command("run m.rules --until {until} --samples 1 --seed 1").stdout
       rows.trim().cut_last(',').1?.to_float() else panic("it ends with a count")
     })
 
@@ -858,8 +837,7 @@ test "however a zero is written, and wherever, a command prints what it does for
     "story m.rules held --after Z --until Z --seed 1",
   )
 
-  with_tool(() => {
-    write_file("m.rules", source.replace("Z", "0"))
+  with_model(source.replace("Z", "0"), () => {
     plain = run_command(command.replace("Z", "0"))
     expect plain.exit_code == if command.contains("held") { 4 } else { 0 }
     write_file("m.rules", source.replace("Z", zero))
