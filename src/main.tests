@@ -2,9 +2,6 @@
 import server/scenarios { CommandResult, run_command, start_command, write_file }
 import ./story_table
 
-const walker: Str = embed "../examples/walker.rules"
-const tethered: Str = embed "../examples/tethered.rules"
-
 const dimers = """
   molecule A(x)
   start 41 A()
@@ -23,15 +20,15 @@ const lamp = """
   """
 
 // Runs a scene on a machine that has this model in m.rules.
-fn with_model(source: Str, scene: fn()) {
+pub fn with_model(source: Str, scene: fn()) {
   scenarios.run(main, autostart: false, files: [("m.rules", source)], scene)
 }
 
-fn expect_output(source: Str, command: Str, stdout: Str) {
+pub fn expect_output(source: Str, command: Str, stdout: Str) {
   with_model(source, () => { expect run_command(command) == CommandResult { stdout } })
 }
 
-fn expect_refusal(source: Str, command: Str, exit_code: u8, message: Str) {
+pub fn expect_refusal(source: Str, command: Str, exit_code: u8, message: Str) {
   with_model(source, () => {
     expect run_command(command) == CommandResult { exit_code, stderr: "walkers: {message}\n" }
   })
@@ -47,26 +44,9 @@ test "check lists each rule's distinct matches" with scenarios {
   expect_output(dimers, "check m.rules", expected)
 }
 
-test "check gives each rule its own matches and activity" with scenarios {
-  expected = """
-    rule          symmetry  matches   rate  activity
-    land                 1      100     10      1000
-    land.reverse         1        0      5         0
-    lift                 1        0  0.002         0
-
-    """
-
-  expect_output(walker, "check m.rules", expected)
-}
-
 test "run prints a row for each sample, even once nothing can fire" with scenarios {
   expected = "time,single,dimer\n0,41,0\n33.3333333333,1,20\n66.6666666667,1,20\n100,1,20\n"
   expect_output(dimers, "run m.rules --until 100 --samples 3 --seed 1", expected)
-}
-
-test "every walker in the example arrives, on four units of fuel" with scenarios {
-  expected = "time,at_start,both_feet_down,arrived,fuel\n0,100,0,0,1000\n30,0,0,100,600\n"
-  expect_output(walker, "run m.rules --until 30 --samples 1 --seed 1", expected)
 }
 
 test "a run without a seed says how to repeat it" with scenarios {
@@ -104,64 +84,6 @@ test "lost output exits with 3" with scenarios {
     process.close_output()
     expect process.wait_for_exit(1m) == 3
   })
-}
-
-const courier = """
-  molecule Walker(foot, hand\{empty, loaded})
-  molecule Track(prev, next, dock)
-  start 1 Walker(foot[1]), Track(dock[1], next[2]), Track(prev[2])
-  rule load: Walker(hand\{empty}) -> Walker(hand\{loaded}) @ 1
-  rule hop: Walker(foot[1], hand\{loaded}), Track(dock[1], next[2]), Track(prev[2], dock[.])
-         -> Walker(foot[1], hand\{loaded}), Track(dock[.], next[2]), Track(prev[2], dock[1]) @ 1
-  shape arrived: Walker(foot[1]), Track(dock[1], next[.])
-  shape standing: Walker(foot[_])
-  """
-
-test "story lists the steps, what each needed and what it changed" with scenarios {
-  expected = """
-    arrived formed at time 1.7102367201094621, on firing 2, from Walker#1, Track#3
-
-    step  time     rule  needs  changes
-       1  1.21376  load  -      Walker#1.hand becomes loaded
-       2  1.71024  hop   1      Walker#1.foot releases Track#2.dock, Walker#1.foot binds Track#3.dock
-
-    """
-
-  expect_output(courier, "story m.rules arrived --until 99 --seed 1", expected)
-}
-
-test "the example's story is the one in the README" with scenarios {
-  expected = """
-    arrived formed at time 0.6707322477046246, on firing 543, from Foot#547, Track#553
-
-    step  time      rule  needs  changes
-       1  0.126959  land  -      Foot#548.sole binds Track#550.dock
-       2  0.277059  lift  1      Foot#547.sole releases Track#549.dock, Fuel#1103.charge becomes spent
-       3  0.308917  land  1,2    Foot#547.sole binds Track#551.dock
-       4  0.409716  lift  1,3    Foot#548.sole releases Track#550.dock, Fuel#1126.charge becomes spent
-       5  0.422032  land  3,4    Foot#548.sole binds Track#552.dock
-       6  0.52068   lift  3,5    Foot#547.sole releases Track#551.dock, Fuel#1391.charge becomes spent
-       7  0.670732  land  5,6    Foot#547.sole binds Track#553.dock
-
-    """
-
-  expect_output(walker, "story m.rules arrived --until 8 --seed 1", expected)
-}
-
-test "story says why it has none to tell" with scenarios {
-  expect_refusal(
-    courier,
-    "story m.rules standing --until 99 --seed 1",
-    4,
-    "no firing formed standing from time 0 to 99",
-  )
-  expect_refusal(courier, "story m.rules lost --until 1", 2, "the model has no shape named lost")
-  expect_refusal(
-    courier,
-    "story m.rules arrived --after 2 --until 1",
-    2,
-    "--after is later than --until (see --help)",
-  )
 }
 
 // Firings are numbered from 1, as they are in a story.
@@ -263,121 +185,6 @@ test "the heading's time selects the same assembly again" with scenarios {
     time = first.stdout.words().get(4)?.trim_suffix(",") else panic("it has a heading")
     expect run_command("{story_of} --after {time} --until {time}") == first
   })
-}
-
-const gate = """
-  molecule W(s\{idle, armed}, d\{no, yes})
-  molecule G(g\{open, shut})
-  start 1 W() start 1 G()
-  rule early: W(s\{idle}), G(g\{open}) -> W(s\{armed}), G(g\{open}) @ 10
-  rule late: W(s\{idle}), G(g\{shut}) -> W(s\{armed}), G(g\{shut}) @ 1
-  rule shut: G(g\{open}) -> G(g\{shut}) @ 1
-  rule relax: W(s\{armed}) -> W(s\{idle}) @ 10
-  rule go: W(s\{armed}, d\{no}) -> W(s\{armed}, d\{yes}) @ 0.01
-  shape gone: W(d\{yes})
-  """
-
-test "a story credits the rule whose change lasted" with scenarios {
-  expected = """
-    gone formed at time 10.582154501676445, on firing 23, from W#1
-
-    step  time      rule  needs  changes
-       1  0.636273  shut  -      G#2.g becomes shut
-       2  10.1849   late  1      W#1.s becomes armed
-       3  10.5822   go    2      W#1.d becomes yes
-
-    """
-
-  expect_output(gate, "story m.rules gone --until 1e6 --seed 1", expected)
-}
-
-test "a story credits the early rule if it was the one that lasted" with scenarios {
-  expected = """
-    gone formed at time 0.6977887619098347, on firing 7, from W#1
-
-    step  time      rule   needs  changes
-       1  0.558164  early  -      W#1.s becomes armed
-       2  0.697789  go     1      W#1.d becomes yes
-
-    """
-
-  expect_output(gate.replace("@ 0.01", "@ 3"), "story m.rules gone --until 100 --seed 16", expected)
-}
-
-const hopper = """
-  molecule Walker(foot)
-  molecule Track(prev, next, dock)
-  start 1 Walker(foot[1]), Track(dock[1], next[2]), Track(prev[2]) * 3 by next to prev
-  rule hop: Walker(foot[1]), Track(dock[1], next[2]), Track(prev[2], dock[.])
-        <-> Walker(foot[1]), Track(dock[.], next[2]), Track(prev[2], dock[1]) @ 1, 1
-  shape arrived: Walker(foot[1]), Track(dock[1], next[.])
-  """
-
-test "a walker's story has the hops that it never took back" with scenarios {
-  expected = """
-    arrived formed at time 4.36834827459523, on firing 9, from Walker#1, Track#5
-
-    step  time     rule  needs  changes
-       1  3.25933  hop   -      Walker#1.foot releases Track#2.dock, Walker#1.foot binds Track#3.dock
-       2  4.12983  hop   1      Walker#1.foot releases Track#3.dock, Walker#1.foot binds Track#4.dock
-       3  4.36835  hop   2      Walker#1.foot releases Track#4.dock, Walker#1.foot binds Track#5.dock
-
-    """
-
-  expect_output(hopper, "story m.rules arrived --until 100 --seed 19", expected)
-  expect_output(
-    hopper,
-    "story m.rules arrived --after 4.36834827459523 --until 4.36834827459523 --seed 19",
-    expected,
-  )
-}
-
-const two_uses = """
-  molecule W(s\{idle, armed}, n\{zero, one, two})
-  start 1 W()
-  rule arm: W(s\{idle}) <-> W(s\{armed}) @ 1, 1
-  rule first: W(s\{armed}, n\{zero}) -> W(s\{armed}, n\{one}) @ 1
-  rule second: W(s\{armed}, n\{one}) -> W(s\{armed}, n\{two}) @ 1
-  shape done: W(n\{two})
-  """
-
-test "once a change has lasted, undoing and redoing it is a detour" with scenarios {
-  expected = """
-    done formed at time 5.90848223011396, on firing 7, from W#1
-
-    step  time     rule    needs  changes
-       1  5.08981  arm     -      W#1.s becomes armed
-       2  5.36774  first   1      W#1.n becomes one
-       3  5.90848  second  1,2    W#1.n becomes two
-
-    """
-
-  expect_output(two_uses, "story m.rules done --until 100 --seed 22", expected)
-}
-
-const porter = """
-  molecule W(body\{raw, folded}, hand\{empty, loaded}, job\{open, done})
-  start 1 W()
-  rule fold: W(body\{raw}, hand\{empty}) -> W(body\{folded}, hand\{loaded}) @ 1
-  rule drop: W(hand\{loaded}) -> W(hand\{empty}) @ 1
-  rule reload: W(body\{folded}, hand\{empty}) -> W(body\{folded}, hand\{loaded}) @ 1
-  rule deliver: W(hand\{loaded}, job\{open}) -> W(hand\{empty}, job\{done}) @ 1
-  shape delivered: W(job\{done})
-  """
-
-test "a detour stays if the change that it repairs didn't last" with scenarios {
-  expected = """
-    delivered formed at time 1.8994432076918526, on firing 4, from W#1
-
-    step  time     rule     needs  changes
-       1  1.17324  fold     -      W#1.body becomes folded, W#1.hand becomes loaded
-       2  1.55499  drop     1      W#1.hand becomes empty
-       3  1.79092  reload   1,2    W#1.hand becomes loaded
-       4  1.89944  deliver  3      W#1.hand becomes empty, W#1.job becomes done
-
-    """
-
-  expect_output(porter, "story m.rules delivered --until 100 --seed 3", expected)
 }
 
 const held_pair = """
@@ -563,29 +370,6 @@ test "a local rate on a direction with one piece names that direction" with scen
     1,
     "m.rules:4:6: in rule dock.reverse, a local rate needs a left side of exactly two pieces",
   )
-}
-
-test "the tethered example's table and story are those in the README" with scenarios {
-  rules = """
-    rule        symmetry  matches    rate  activity
-    land               1   189900  0.0001     18.99
-    land.local         1      100      10      1000
-    lift               1        0       5         0
-
-    """
-
-  told = """
-    two_along formed at time 0.09754354219602365, on firing 89, from Track#509, Track#510, Track#511
-
-    step  time        rule        needs  changes
-       1  0.00859292  land.local  -      Foot#508.sole binds Track#510.dock
-       2  0.0916319   lift        1      Foot#507.sole releases Track#509.dock
-       3  0.0975435   land.local  1,2    Foot#507.sole binds Track#511.dock
-
-    """
-
-  expect_output(tethered, "check m.rules", rules)
-  expect_output(tethered, "story m.rules two_along --until 9 --seed 1", told)
 }
 
 const fueled = """
