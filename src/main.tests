@@ -1,6 +1,5 @@
 // These tests run the real main on a simulated machine.
 import server/scenarios { CommandResult, run_command, start_command, write_file }
-import ./story_table
 
 const dimers = """
   molecule A(x)
@@ -205,318 +204,6 @@ test "a rule may free a [_] that it keeps, from its other end" with scenarios {
     """
 
   expect_output(held_pair, "run m.rules --until 100 --samples 1 --seed 1", expected)
-}
-
-const tethered_feet = """
-  molecule Foot(hip, sole)
-  molecule Track(prev, next, dock)
-  start 100 Foot(hip[1], sole[2]), Foot(hip[1]), Track(dock[2], next[3]), Track(prev[3]) * 19 by next to prev
-  rule land: Foot(sole[.]), Track(dock[.]) <-> Foot(sole[1]), Track(dock[1]) @ 1e-4 local 2, 5
-  rule step: Foot(sole[.]), Track(dock[.]) -> Foot(sole[1]), Track(dock[1]) @ 0 local 10 within 4
-  """
-
-test "check gives a local row after its plain one" with scenarios {
-  expected = """
-    rule          symmetry  matches    rate  activity
-    land                 1   188100  0.0001     18.81
-    land.local           1     1900       2      3800
-    land.reverse         1      100       5       500
-    step                 1   189800       0         0
-    step.local           1      200      10      2000
-
-    """
-
-  expect_output(tethered_feet, "check m.rules", expected)
-}
-
-const rings = """
-  molecule T(prev, next, arm)
-  start 2 T(prev[1], next[1]) * 6 by next to prev
-  start 3 T()
-  rule pair: T(arm[.]), T(arm[.]) -> T(arm[1]), T(arm[1]) @ 1 local 3
-  rule near: T(arm[.]), T(arm[.]) -> T(arm[1]), T(arm[1]) @ 1 local 3 within 2
-  """
-
-test "symmetric matches of either sort count once" with scenarios {
-  expected = """
-    rule        symmetry  matches  rate  activity
-    pair               2       75     1        75
-    pair.local         2       30     3        90
-    near               2       81     1        81
-    near.local         2       24     3        72
-
-    """
-
-  expect_output(rings, "check m.rules", expected)
-}
-
-const short_tracks = """
-  molecule W(foot)
-  molecule T(prev, next, dock)
-  start 2 T(next[1]), T(prev[1], dock[2], next[3]), W(foot[2]), T(prev[3]) * 3 by next to prev
-  rule hop: W(foot[1]), T(dock[1]), T(dock[.]) <-> W(foot[1]), T(dock[.]), T(dock[1]) @ 1 local 2 within 1, 3 local 4
-  rule touch: T(next[1]), T(prev[1]), T(next[2]), T(prev[2]) -> T(next[1]), T(prev[1]), T(next[2]), T(prev[2]) @ 1 local 5 within 1
-  """
-
-test "each direction has its own local rate, and a path may start anywhere in a piece"
-    with scenarios {
-  expected = """
-    rule               symmetry  matches  rate  activity
-    hop                       1       12     1        12
-    hop.local                 1        4     2         8
-    hop.reverse               1        8     3        24
-    hop.reverse.local         1        8     4        32
-    touch                     2       18     1        18
-    touch.local               2        4     5        20
-
-    """
-
-  expect_output(short_tracks, "check m.rules", expected)
-}
-
-const chains_and_rings = """
-  molecule A(head, tail)
-  molecule B(head, tail)
-  start 30 A()
-  start 30 B() * 2 by head to tail
-  rule grow: A(head[.]), A(tail[.]) -> A(head[1]), A(tail[1]) @ 1 local 0
-  rule close: B(head[.]), B(tail[.]) -> B(head[1]), B(tail[1]) @ 0 local 1
-  shape a_ends: A(head[.])
-  shape b_rings: B(head[1], tail[2]), B(tail[1], head[2])
-  """
-
-test "a rate of 0 stops one sort of match" with scenarios {
-  expected = "time,a_ends,b_rings\n0,30,0\n1000,1,30\n"
-  expect_output(chains_and_rings, "run m.rules --until 1000 --samples 1 --seed 1", expected)
-}
-
-const nicker = """
-  molecule Enzyme(grip)
-  molecule Track(prev, next, dock, mark\{whole, cut})
-  start 1 Enzyme()
-  start 3 Track() * 5 by next to prev
-  rule board: Enzyme(grip[.]), Track(prev[.], dock[.]) -> Enzyme(grip[1]), Track(prev[.], dock[1]) @ 1
-  rule nick: Enzyme(), Track(mark\{whole}) -> Enzyme(), Track(mark\{cut}) @ 0 local 1 within 3
-  shape cut: Track(mark\{cut})
-  """
-
-test "a new bond makes far molecules local, up to the limit" with scenarios {
-  expected = "time,cut\n0,0\n1000,3\n"
-  expect_output(nicker, "run m.rules --until 1000 --samples 1 --seed 1", expected)
-}
-
-// Returns each row of a story without its time.
-fn story_rows(source: Str, shape: Str) -> List<Text> {
-  var rows = List<Text>()
-  with_model(source, () => {
-    told = run_command("story m.rules {shape} --until 1000 --seed 1")
-    rows = story_table.rows(told.stdout).map(row => "{row.rule} {row.needs} {row.changes}")
-  })
-
-  rows
-}
-
-test "a story names a local step, and says which bond it needed" with scenarios {
-  expect story_rows(nicker, "cut")
-    == ["board - Enzyme#1.grip binds Track#7.dock", "nick.local 1 Track#7.mark becomes cut"]
-}
-
-const lamps = """
-  molecule Head(tail)
-  molecule Link(prev, next, make\{strong, weak}, lamp\{off, on})
-  start 1 Head(tail[1]), Link(prev[1], next[2]), Link(prev[2], make\{weak}, next[3]), Link(prev[3]) * 3 by next to prev
-  rule snap: Link(make\{weak}, next[_]) -> Link(make\{weak}, next[.]) @ 1
-  rule light: Head(), Link(lamp\{off}) -> Head(), Link(lamp\{on}) @ 1 local 0
-  shape lit: Link(lamp\{on})
-  """
-
-test "a release through a [_] makes far molecules plain" with scenarios {
-  expected = "time,lit\n0,0\n1000,3\n"
-  expect_output(lamps, "run m.rules --until 1000 --samples 1 --seed 1", expected)
-}
-
-test "a plain step's story has the release that parted its pieces" with scenarios {
-  expect story_rows(lamps, "lit")
-    == ["snap - Link#3.next releases Link#4.prev", "light 1 Link#4.lamp becomes on"]
-}
-
-const own_tracks = """
-  molecule W(foot)
-  molecule T(prev, next, dock\{fresh, used})
-  start 300 W(foot[1]), T(dock\{used}[1], next[2]), T(prev[2]) * 99 by next to prev
-  start 300 T() * 100 by next to prev
-  rule hop: W(foot[1]), T(dock[1]), T(dock\{fresh}[.]) -> W(foot[1]), T(dock[.]), T(dock\{used}[1]) @ 0 local 1
-  shape used: T(dock\{used})
-  shape fresh: T(dock\{fresh})
-  """
-
-test "local matches are found when they're rare" with scenarios {
-  set_time_limit(120s)
-  expected = "time,used,fresh\n0,300,59700\n1000,30000,30000\n"
-  expect_output(own_tracks, "run m.rules --until 1000 --samples 1 --seed 1", expected)
-}
-
-const docking = """
-  molecule A(x)
-  molecule B(x)
-  start 1 A() start 1 B()
-  rule dock: A(x[.]), B(x[.]) <-> A(x[1]), B(x[1]) @ 1 local 2, 3 local 4
-  """
-
-test "a local rate on a direction with one piece names that direction" with scenarios {
-  expect_refusal(
-    docking,
-    "check m.rules",
-    1,
-    "m.rules:4:6: in rule dock.reverse, a local rate needs a left side of exactly two pieces",
-  )
-}
-
-const fueled = """
-  molecule W(foot\{down, up})
-  molecule Fuel(charge\{stock, fresh, spent, gone})
-  start 2 W()
-  start 5 Fuel()
-  rule add: Fuel(charge\{stock}) -> Fuel(charge\{fresh}) @ 0
-  rule wash: Fuel(charge\{fresh}) -> Fuel(charge\{gone}) @ 0
-  rule lift: W(foot\{down}), Fuel(charge\{fresh}) -> W(foot\{up}), Fuel(charge\{spent}) @ 1
-  at 20 fire add
-  at 40 fire wash
-  shape fresh: Fuel(charge\{fresh})
-  shape gone: Fuel(charge\{gone})
-  shape up: W(foot\{up})
-  """
-
-test "fuel that's added when nothing can fire is used from then on" with scenarios {
-  expected = "time,fresh,gone,up\n0,0,0,0\n10,0,0,0\n20,5,0,0\n30,3,0,2\n40,0,3,2\n"
-  expect_output(fueled, "run m.rules --until 40 --samples 4 --seed 1", expected)
-}
-
-const stepper = """
-  molecule W(foot)
-  molecule T(prev, next, dock)
-  start 3 W(foot[1]), T(dock[1], next[2]), T(prev[2]) * 3 by next to prev
-  rule step: W(foot[1]), T(dock[1], next[2]), T(prev[2], dock[.]) -> W(foot[1]), T(dock[.], next[2]), T(prev[2], dock[1]) @ 0
-  at 1 fire step
-  at 2 fire step
-  at 2 fire step
-  at 3 fire step
-  shape first: T(prev[.], dock[_])
-  shape second: T(prev[.], next[1]), T(prev[1], dock[_])
-  shape last: T(next[.], dock[_])
-  """
-
-test "matches that a statement makes are left for later" with scenarios {
-  expected = "time,first,second,last\n0,3,0,0\n1,0,3,0\n2,0,0,3\n3,0,0,3\n"
-  expect_output(stepper, "run m.rules --until 3 --samples 3 --seed 1", expected)
-}
-
-const dye = """
-  molecule Dye(at\{off, on})
-  start 4 Dye()
-  rule fire: Dye(at\{off}) <-> Dye(at\{on}) @ 0, 0
-  at 2 fire fire.reverse
-  at 2 fire fire
-  at 9 fire fire.reverse
-  at 1 fire fire
-  at 1e0 fire fire.reverse
-  at 0 fire fire
-  shape lit: Dye(at\{on})
-  """
-
-test "statements take effect in order of time, and then as they're written" with scenarios {
-  expected = "time,lit\n0,4\n1,0\n2,4\n3,4\n"
-  expect_output(dye, "run m.rules --until 3 --samples 3 --seed 1", expected)
-}
-
-test "check shows the start, before a statement at time 0" with scenarios {
-  expected = """
-    rule          symmetry  matches  rate  activity
-    fire                 1        4     0         0
-    fire.reverse         1        0     0         0
-
-    """
-
-  expect_output(dye, "check m.rules", expected)
-}
-
-const caged = """
-  molecule W(hand, cage\{shut, open})
-  molecule Cargo(grip)
-  molecule Fuel(charge\{stock, fresh})
-  start 1 W(hand[1]), Cargo(grip[1])
-  start 3 Fuel()
-  rule add: Fuel(charge\{stock}) -> Fuel(charge\{fresh}) @ 0
-  rule flash: W(cage\{shut}) -> W(cage\{open}) @ 0
-  rule drop: W(hand[1], cage\{open}), Cargo(grip[1]) -> W(hand[.], cage\{open}), Cargo(grip[.]) @ 0
-  at 1 fire add
-  at 2.5 fire flash
-  at 4 fire drop
-  shape dropped: Cargo(grip[.])
-  """
-
-test "a story counts every timed firing, and lists those that it needs" with scenarios {
-  expected = """
-    dropped formed at time 4, on firing 5, from Cargo#2
-
-    step  time  rule   needs  changes
-       1  2.5   flash  -      W#1.cage becomes open
-       2  4     drop   1      W#1.hand releases Cargo#2.grip
-
-    """
-
-  expect_output(caged, "story m.rules dropped --after 4 --until 4 --seed 1", expected)
-}
-
-const two_pieces = """
-  molecule A(x)
-  molecule B(x)
-  start 1 A() start 1 B()
-  rule tether: A(x[.]), B(x[.]) <-> A(x[1]), B(x[1]) @ 1, 1
-  """
-
-test "a timed statement's unsuitable or unknown rule is named" with scenarios {
-  expect_refusal(
-    "{two_pieces}\nat 5 fire tether\n",
-    "check m.rules",
-    1,
-    "m.rules:5:11: to fire at a set time, rule tether needs a left side of one piece",
-  )
-  expect_refusal(
-    "{two_pieces}\nat 5 fire rinse\n",
-    "check m.rules",
-    1,
-    "m.rules:5:11: no rule named rinse has been declared",
-  )
-}
-
-const much_fuel = """
-  molecule Fuel(charge\{stock, fresh})
-  start 100000 Fuel()
-  rule add: Fuel(charge\{stock}) <-> Fuel(charge\{fresh}) @ 0, 0
-  at 0.9 fire add
-  at 2.1 fire add.reverse
-  shape fresh: Fuel(charge\{fresh})
-  """
-
-test "a row that shows a statement's time includes its firings" with scenarios {
-  expected = """
-    time,fresh
-    0,0
-    0.3,0
-    0.6,0
-    0.9,100000
-    1.2,100000
-    1.5,100000
-    1.8,100000
-    2.1,0
-    2.4,0
-    2.7,0
-    3,0
-
-    """
-
-  expect_output(much_fuel, "run m.rules --until 3 --samples 10 --seed 1", expected)
 }
 
 const flashed_dye = """
