@@ -44,6 +44,29 @@ test "check lists each rule's distinct matches" with scenarios {
   expect_output(dimers, "check m.rules", expected)
 }
 
+test "a model's lines may end in CR, and 1,000 is two rates" with scenarios {
+  source = """
+    molecule A(x, y)
+    # Five free molecules, and two dimers.
+    start 5 A()
+    start 2 A(x[1]), A(x[1])
+    rule ring: A(x[.], y[.]), A(x[.], y[.]), A(x[.], y[.])
+            -> A(x[1], y[3]), A(x[2], y[1]), A(x[3], y[2]) @ 0.5
+    rule pair: A(x[.]), A(x[.]) <-> A(x[1]), A(x[1]) @ 1,000
+
+    """
+
+  expected = """
+    rule          symmetry  matches  rate  activity
+    ring                 3       20   0.5        10
+    pair                 2       10     1        10
+    pair.reverse         2        2     0         0
+
+    """
+
+  expect_output(source.replace("\n", "\r"), "check m.rules", expected)
+}
+
 test "run prints a row for each sample, even once nothing can fire" with scenarios {
   expected = "time,single,dimer\n0,41,0\n33.3333333333,1,20\n66.6666666667,1,20\n100,1,20\n"
   expect_output(dimers, "run m.rules --until 100 --samples 3 --seed 1", expected)

@@ -136,6 +136,33 @@ test "a plain step's story has the release that parted its pieces" with scenario
     == ["snap - Link#3.next releases Link#4.prev", "light 1 Link#4.lamp becomes on"]
 }
 
+const visitor = """
+  molecule W(foot, job\{new, marked, done})
+  molecule T(prev, next, dock, mark\{whole, cut})
+  start 1 W()
+  start 1 T() * 2 by next to prev
+  rule board: W(foot[.], job\{new}), T(prev[.], dock[.]) -> W(foot[1], job\{new}), T(prev[.], dock[1]) @ 1
+  rule nick: W(job\{new}), T(next[.], mark\{whole}) -> W(job\{marked}), T(next[.], mark\{cut}) @ 0 local 1 within 2
+  rule leave: W(foot[_], job\{marked}) -> W(foot[.], job\{marked}) @ 1
+  rule signal: W(job\{marked}), T(mark\{cut}) -> W(job\{done}), T(mark\{cut}) @ 1 local 0
+  shape done: W(job\{done})
+  """
+
+test "a plain step needs the release of the bond that a local step needed" with scenarios {
+  expected = """
+    done formed at time 5.585020966470857, on firing 4, from W#1
+
+    step  time     rule        needs  changes
+       1  1.21376  board       -      W#1.foot binds T#2.dock
+       2  2.40837  nick.local  1      W#1.job becomes marked, T#3.mark becomes cut
+       3  2.88832  leave       1,2    W#1.foot releases T#2.dock
+       4  5.58502  signal      2,3    W#1.job becomes done
+
+    """
+
+  expect_output(visitor, "story m.rules done --until 100 --seed 1", expected)
+}
+
 const own_tracks = """
   molecule W(foot)
   molecule T(prev, next, dock\{fresh, used})

@@ -1,6 +1,32 @@
 // What the commands count for unusual rules and shapes.
 import server/scenarios
-import ../main { expect_output }
+import ../main { expect_output, expect_refusal }
+
+test "a site with neither a state nor a bond is refused" with scenarios {
+  source = """
+    molecule W(foot, hand\{empty, loaded})
+    start 1 W()
+    rule load: W(foot, hand\{empty}) -> W(foot, hand\{loaded}) @ 1
+    """
+
+  message = "m.rules:3:18: foot needs a state or a bond, as in foot[.]"
+  expect_refusal(source, "check m.rules", 1, message)
+}
+
+const rings_and_chain = """
+  molecule T(prev, next)
+  start 2 T(prev[1], next[1]) * 3 by next to prev
+  start 1 T() * 5 by next to prev
+  shape link: T(next[1]), T(prev[1])
+  shape ring: T(prev[1], next[1]) * 3 by next to prev
+  shape four: T() * 4 by next to prev
+  """
+
+test "a shape counts matches and not assemblies, in each of the usual 100 samples" with scenarios {
+  var expected = "time,link,ring,four\n"
+  for sample in 0..=100 { expected.add("{F64(sample) / 2.0},10,2,2\n") }
+  expect_output(rings_and_chain, "run m.rules --until 50 --seed 1", expected)
+}
 
 const held_pair = """
   molecule A(x)

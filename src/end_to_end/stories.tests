@@ -42,6 +42,19 @@ test "story says why it has none to tell" with scenarios {
   )
 }
 
+const idler = """
+  molecule W(foot, hand\{empty, loaded})
+  molecule T(dock)
+  start 1 W(foot[1]), T(dock[1])
+  rule load: W(hand\{empty}) <-> W(hand\{loaded}) @ 1, 1
+  shape standing: W(foot[1]), T(dock[1])
+  """
+
+test "an assembly that never comes apart has no story, though its molecules change" with scenarios {
+  message = "no firing formed standing from time 0 to 100"
+  expect_refusal(idler, "story m.rules standing --until 100 --seed 1", 4, message)
+}
+
 const gate = """
   molecule W(s\{idle, armed}, d\{no, yes})
   molecule G(g\{open, shut})
@@ -155,4 +168,30 @@ test "a detour stays if the change that it repairs didn't last" with scenarios {
     """
 
   expect_output(porter, "story m.rules delivered --until 100 --seed 3", expected)
+}
+
+const refilled = """
+  molecule Fuel(charge\{stock, fresh, gone, spent})
+  start 1 Fuel()
+  rule add: Fuel(charge\{stock}) -> Fuel(charge\{fresh}) @ 0
+  rule wash: Fuel(charge\{fresh}) <-> Fuel(charge\{gone}) @ 0, 0
+  rule burn: Fuel(charge\{fresh}) -> Fuel(charge\{spent}) @ 0
+  at 1 fire add
+  at 2 fire wash
+  at 3 fire wash.reverse
+  at 4 fire burn
+  shape spent: Fuel(charge\{spent})
+  """
+
+test "washing fuel out and refilling it is a detour" with scenarios {
+  expected = """
+    spent formed at time 4, on firing 4, from Fuel#1
+
+    step  time  rule  needs  changes
+       1  1     add   -      Fuel#1.charge becomes fresh
+       2  4     burn  1      Fuel#1.charge becomes spent
+
+    """
+
+  expect_output(refilled, "story m.rules spent --until 10 --seed 1", expected)
 }

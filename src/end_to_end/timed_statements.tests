@@ -41,6 +41,22 @@ test "matches that a statement makes are left for later" with scenarios {
   expect_output(stepper, "run m.rules --until 3 --samples 3 --seed 1", expected)
 }
 
+const triples = """
+  molecule T(prev, next, mark\{plain, lit})
+  start 50 T() * 3 by next to prev
+  rule flash: T(mark\{plain}, next[1]), T(prev[1], mark\{plain})
+           -> T(mark\{lit}, next[1]), T(prev[1], mark\{lit}) @ 0
+  at 1 fire flash
+  shape lit: T(mark\{lit})
+  shape middle: T(prev[_], next[_], mark\{lit})
+  shape plain: T(mark\{plain})
+  """
+
+test "of two matches that compete for a molecule, a statement fires one" with scenarios {
+  expected = "time,lit,middle,plain\n0,0,0,150\n1,100,50,50\n2,100,50,50\n"
+  expect_output(triples, "run m.rules --until 2 --samples 2 --seed 1", expected)
+}
+
 const dye = """
   molecule Dye(at\{off, on})
   start 4 Dye()

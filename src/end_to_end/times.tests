@@ -119,6 +119,24 @@ test "a run ends at a late flash, though its dyes would go on blinking" with sce
   expect_output(blinking, "run m.rules --until 86400 --samples 1 --seed 1", expected)
 }
 
+const fading_dye = """
+  molecule Dye(s\{dark, lit, spent})
+  start 30 Dye()
+  rule flash: Dye(s\{dark}) -> Dye(s\{lit}) @ 0
+  rule fade: Dye(s\{lit}) -> Dye(s\{spent}) @ 1e20
+  at 3300 fire flash
+  shape lit: Dye(s\{lit})
+  shape spent: Dye(s\{spent})
+  """
+
+test "the row for a late flash is taken at the time that it shows" with scenarios {
+  var expected = "time,lit,spent\n"
+  for time in 0..3300 by 300 { expected.add("{time},0,0\n") }
+  expected.add("3300,30,0\n")
+  for time in 3600..=6000 by 300 { expected.add("{time},0,30\n") }
+  expect_output(fading_dye, "run m.rules --until 6000 --samples 20 --seed 1", expected)
+}
+
 const slow_lamp = """
   molecule Lamp(s\{off, on})
   molecule Dye(s\{excited, relaxed})
