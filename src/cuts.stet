@@ -3,7 +3,7 @@
 // Those depend on which steps the story has, and the steps depend on them. So a story is told again
 // until a replay finds nothing to change.
 import ./history { History }
-import ./paths { Bond }
+import ./paths { Bond, Span }
 import ./replay { Replay }
 import ./rule { Rule }
 import ./steps { Step }
@@ -30,34 +30,46 @@ pub fn Cuts.add(edit self, event: Size, path: [Bond], history: History) {
   @by_event.get_or_insert(event, []).push(gone)
 }
 
-// Replays a story, and returns whether that changed any cuts. A plain step gets the cuts that it
-// turns out to rely on. It loses the others, but each only once, so that revising comes to an end.
-pub fn Cuts.revise(edit self, story: [Step], history: History, rules: [Rule]) -> Bool {
-  @replayed.clear()
-  replay.each_plain_step(story, history.start, rules, (step, span, bonds) => {
-    event = step.event_id
-    @replayed.add(event)
-    if bonds.path(span) is some(path) { return @add(event, path, history) }
+// A plain step gets the cuts that it turns out to rely on. It loses the others, but each only once,
+// so that revising comes to an end.
+fn Cuts.revise_step(edit self, step: Step, span: Span, bonds: Replay, history: History) {
+  event = step.event_id
+  if bonds.path(span) is some(path) { return @add(event, path, history) }
 
-    needed = bonds.sole_cuts(step, span).filter(bond => was_gone(bond, event, history))
-    edit own = @by_event.get_or_insert(event, [])
-    own.retain(cut => {
-      needed.has(cut) or not bonds.has_released(cut) or not @dropped.add((event, cut))
-    })
-
-    for cut in needed { own.push_unique(cut) }
+  needed = bonds.sole_cuts(step, span).filter(bond => was_gone(bond, event, history))
+  edit own = @by_event.get_or_insert(event, [])
+  own.retain(cut => {
+    needed.has(cut) or not bonds.has_released(cut) or not @dropped.add((event, cut))
   })
 
-  story.any(step => step.cuts != @of(step.event_id))
+  for cut in needed { own.push_unique(cut) }
 }
 
-// Gives each plain step all the releases that it needs, including those that the story has anyway.
-pub fn completed(take story: List<Step>, history: History, rules: [Rule]) -> List<Step> {
-  var found = Map<Size, List<Bond>>()
+// Replays a story, and returns whether that changed any cuts.
+pub fn Cuts.revise(edit self, story: [Step], history: History, rules: [Rule]) -> Bool {
+  var has_changed = false
+  @replayed.clear()
   replay.each_plain_step(story, history.start, rules, (step, span, bonds) => {
-    found[step.event_id] = bonds.all_cuts(step, span)
+    before = copy @of(step.event_id)
+    @revise_step(step, span, bonds, history)
+    if @of(step.event_id) != before { has_changed = true }
+    @replayed.add(step.event_id)
   })
 
-  for edit step in story { step.cuts = found.swap_remove(step.event_id) else [] }
-  story
+  has_changed
+}
+
+// Returns all the releases that each plain step needs, including those that the story has anyway.
+pub fn Cuts.needed_releases(
+  self,
+  story: [Step],
+  history: History,
+  rules: [Rule],
+) -> Map<Size, List<Bond>> {
+  var found = Map<Size, List<Bond>>()
+  replay.each_plain_step(story, history.start, rules, (step, span, bonds) => {
+    found[step.event_id] = bonds.all_cuts(step, span, @of(step.event_id))
+  })
+
+  found
 }

@@ -1,5 +1,6 @@
 // Removes the steps that a story can do without, such as a step back and the step that repairs it.
 // A detour stays if, without it, another step would have no change that lasted until it's needed.
+import ./paths { Bond }
 import ./steps { Fact, Slot, Step }
 
 // Replaying a story once for each step takes about 2 s at this length, and grows with its square.
@@ -239,18 +240,19 @@ fn Draft.shorten_locally(
 // it's there. A change to that lasts as long as the same change to the site at its end.
 fn add_cut_moves(
   story: [Step],
+  cuts_of: fn(Step) -> List<Bond>,
   edit slots: List<Slot>,
   edit moves: [List<Move>],
   edit holds_at_start: List<Bool>,
 ) {
-  cuts = Set.of(story.flat_map(step => step.cuts))
+  cuts = Set.of(story.flat_map(step => cuts_of(step)))
   if cuts.is_empty() { return }
 
   (first_slot, first_fact) = (slots.size, holds_at_start.size)
   slots.extend(cuts.map(bond => Slot.bond(bond.one)))
   holds_at_start.grow_by(2 * cuts.size, false)
   for at, step in story {
-    uses = step.cuts.map(bond => (bond, 0, 0))
+    uses = cuts_of(step).map(bond => (bond, 0, 0))
       + step.broken_bonds().map(bond => (bond, 1, 0))
       + step.new_bonds().map(bond => (bond, 0, 1))
 
@@ -264,10 +266,12 @@ fn add_cut_moves(
   }
 }
 
+// `cuts_of` gives the bonds that have to be gone before a step. Their sites may hold anything else.
 // `has_lasted(slot, maker, user)` says whether one step's change to a slot lasted until another
 // step, where both are positions in `story`.
 pub fn remove(
   story: [Step],
+  cuts_of: fn(Step) -> List<Bond>,
   has_lasted: fn(Slot, Int, Int) -> Bool,
   replay_up_to: Size = longest_to_replay,
 ) -> List<Step> {
@@ -282,7 +286,7 @@ pub fn remove(
   var holds_at_start = List.filled(facts.size, false)
   for _, fact in first_facts { holds_at_start[fact] = true }
   var slots = first_facts.keys()
-  add_cut_moves(story, edit slots, edit moves, edit holds_at_start)
+  add_cut_moves(story, cuts_of, edit slots, edit moves, edit holds_at_start)
 
   // Removing one detour can show up another.
   var draft = Draft(slots, moves)

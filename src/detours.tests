@@ -14,6 +14,7 @@ fn step_with(changes: [(Size, Size, Size)]) -> Step {
   Step { event_id: 0, event: Event { time: 0.0, rule: 0, molecules: [0] }, uses }
 }
 
+fn no_cuts(_step: Step) -> List<Bond> { [] }
 fn always_lasts(_slot: Slot, _maker: Int, _user: Int) -> Bool { true }
 
 test "a step that only served a later detour is removed with it" {
@@ -21,7 +22,7 @@ test "a step that only served a later detour is removed with it" {
   damage = step_with([(1, 0, 1)])
   repair = step_with([(0, 1, 1), (1, 1, 0)])
   finish = step_with([(1, 0, 2)])
-  expect remove([fetch_tool, damage, repair, finish], always_lasts) == [finish]
+  expect remove([fetch_tool, damage, repair, finish], no_cuts, always_lasts) == [finish]
 }
 
 // Site 0 is where a walker is, and site 1 is a counter that the walk never reads.
@@ -49,7 +50,7 @@ test "a very long walk loses its excursions and dead ends in good time, whatever
     story.push(step)
   }
 
-  is_direct = remove(story, always_lasts) == direct
+  is_direct = remove(story, no_cuts, always_lasts) == direct
   expect is_direct
 }
 
@@ -86,7 +87,7 @@ fn replayed(story: [Step]) -> List<Step> {
 test "a story that's too long to replay still happens, and has no short detour left" (seed: u64) {
   var rng = random.new(seed)
   story = random_story(edit rng)
-  kept = remove(story, always_lasts, replay_up_to: 0)
+  kept = remove(story, no_cuts, always_lasts, replay_up_to: 0)
   expect story.filter(step => kept.has(step)) == kept and kept.last() == story.last()
   expect replayed(kept) == kept
   for skipped in 0..kept.size - 1 {
@@ -98,8 +99,8 @@ test "a story that's too long to replay still happens, and has no short detour l
 test "a detour stays if it's all that an earlier change lasted for" {
   story = [hop(0, 1), hop(1, 2), hop(2, 1), hop(1, 3)]
   replay_up_to: Size = each(0, 10)
-  expect remove(story, (_, maker, user) => user == maker + 1, replay_up_to) == story
-  expect remove(story, always_lasts, replay_up_to) == [hop(0, 1), hop(1, 3)]
+  expect remove(story, no_cuts, (_, maker, user) => user == maker + 1, replay_up_to) == story
+  expect remove(story, no_cuts, always_lasts, replay_up_to) == [hop(0, 1), hop(1, 3)]
 }
 
 fn lasted_in(run: [Step], slot: Slot, maker: Step, user: Step) -> Bool {
@@ -126,6 +127,7 @@ test "each step keeps a change that lasted, however long the story is" (seed: u6
 
   kept = remove(
     story,
+    no_cuts,
     (slot, maker, user) => lasted_in(run, slot, story[maker], story[user]),
     replay_up_to: each(0, 100),
   )
@@ -142,7 +144,7 @@ test "removing a step that served a detour doesn't bring back what that step onl
   shut = step_with([(2, 1, 0)])
   finish = step_with([(1, 0, 2), (2, 0, 0), (3, 1, 1)])
   story = [fetch_tool_while_shut, open_and_load, damage, repair, shut, finish]
-  expect remove(story, always_lasts) == [open_and_load, shut, finish]
+  expect remove(story, no_cuts, always_lasts) == [open_and_load, shut, finish]
 }
 
 fn only_site(molecule: Size) -> Place { Place { molecule, site: 0 } }
@@ -162,16 +164,21 @@ fn bond_step(other: Size, binds: Bool) -> Step {
   step
 }
 
+// The plain step needs the bond between molecules 1 and 2 to be gone.
+fn remove_around(plain: Step, story: [Step], replay_up_to: Size) -> List<Step> {
+  cut = Bond(only_site(1), only_site(2))
+  remove(story, step => if step == plain { [cut] } else { [] }, always_lasts, replay_up_to)
+}
+
 test "a release that keeps a step plain stays, unless the bond needn't have been made" {
   replay_up_to: Size = each(0, 10)
   (bind, release) = (bond_step(2, binds: true), bond_step(2, binds: false))
-  plain = Step { ..hop(0, 1), cuts: [Bond(only_site(1), only_site(2))] }
-  finish = hop(1, 2)
-  expect remove([release, plain, bind, finish], always_lasts, replay_up_to)
+  (plain, finish) = (hop(0, 1), hop(1, 2))
+  expect remove_around(plain, [release, plain, bind, finish], replay_up_to)
     == [release, plain, finish]
-  expect remove([bind, release, plain], always_lasts, replay_up_to) == [plain]
+  expect remove_around(plain, [bind, release, plain], replay_up_to) == [plain]
 
   // What the freed site does next is no part of that.
-  expect remove([release, bond_step(3, binds: true), plain], always_lasts, replay_up_to)
+  expect remove_around(plain, [release, bond_step(3, binds: true), plain], replay_up_to)
     == [release, plain]
 }

@@ -175,9 +175,9 @@ fn Replay.is_needed_beside(self, bond: Bond, cuts: [Bond], step: Step, span: Spa
 }
 
 // Returns the bonds whose releases this plain step needs, which include those of its own cuts.
-pub fn Replay.all_cuts(self, step: Step, span: Span) -> List<Bond> {
+pub fn Replay.all_cuts(self, step: Step, span: Span, own: [Bond]) -> List<Bond> {
   sides = @sides_of(span)
-  certain = step.cuts.filter(bond => @has_released(bond)) + @cuts_between(sides, step, span)
+  certain = own.filter(bond => @has_released(bond)) + @cuts_between(sides, step, span)
   chosen = @cuts_around(sides[0].keys(), span, @cleared_by(step, certain))
 
   // A cut stands for its sites' earlier releases too, and one of those may break another's path.

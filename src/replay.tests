@@ -72,7 +72,7 @@ test "a step's cuts break every path that old bonds could make, with none to spa
   span = Span { from: [0], to: [1], max_bonds: generated.random_limit(edit rng) }
   if bonds.path(span) is not none { return }
 
-  cuts = bonds.all_cuts(step_at(120), span)
+  cuts = bonds.all_cuts(step_at(120), span, own: [])
   present = bonds.partners.filter_map((place, partner) => partner.map(end => Bond(place, end)))
   var gone = copy cuts
   for bond in reverse released.keys().sorted_by(bond => released[bond]) {

@@ -18,8 +18,6 @@ pub data Step {
   event_id: Size,  // Its position in the history.
   event: Event,
   uses: Map<Slot, Use>,
-  // Bonds that have to be gone for the step to be plain. Their sites may hold anything else.
-  cuts: List<Bond> = [],
 }
 
 // A bond's two ends both have the fact, so only the lesser returns it.

@@ -13,10 +13,20 @@ import ./cuts { Cuts }
 import ./detours
 import ./history { Formation, History }
 import ./mixture { Place }
-import ./paths
+import ./paths { Bond }
 import ./rule { Rule }
 import ./steps { Slot, Step }
 import ./timeline { Timeline }
+
+pub data Story {
+  steps: List<Step>,                               // In the order that they happened.
+  needed_releases: Map<Size, List<Bond>> = Map(),  // By the event of each plain step.
+}
+
+// Returns the bonds whose releases this step needs, so as not to be local.
+pub fn Story.released_for(self, step: Step) -> [Bond] {
+  if @needed_releases.get(step.event_id) is some(bonds) { bonds } else { [] }
+}
 
 // A kept event lacks a fact in this slot, which no other kept event uses from `since` until then.
 type Gap { event: Size, slot: Slot, since: Size, first_maker: Size, source_count: Size }
@@ -131,20 +141,26 @@ fn tell_with(edit chosen: Cuts, formation: Formation, rules: [Rule]) -> List<Ste
   }
 
   events = selection.kept.keys().sorted()
-  story = events.map(event => Step { ..selection.kept[event], cuts: chosen.of(event) })
-  detours.remove(story, (slot, maker, user) => {
-    changes = selection.timelines.get_or_insert_by(slot, () => Timeline(slot, history))
-    changes.has_lasted(events[maker], events[user])
-  })
+  story = events.map(event => selection.kept[event])
+  detours.remove(
+    story,
+    step => chosen.of(step.event_id),
+    (slot, maker, user) => {
+      changes = selection.timelines.get_or_insert_by(slot, () => Timeline(slot, history))
+      changes.has_lasted(events[maker], events[user])
+    },
+  )
 }
 
-// Returns the steps in the order that they happened.
-pub fn tell(formation: Formation, rules: [Rule]) -> List<Step> {
+pub fn tell(formation: Formation, rules: [Rule]) -> Story {
   var chosen = Cuts()
   loop {
-    story = tell_with(edit chosen, formation, rules)
-    if not chosen.revise(story, formation.history, rules) {
-      return cuts.completed(story, formation.history, rules)
+    told = tell_with(edit chosen, formation, rules)
+    if not chosen.revise(told, formation.history, rules) {
+      return Story {
+        needed_releases: chosen.needed_releases(told, formation.history, rules),
+        steps: told,
+      }
     }
   }
 }

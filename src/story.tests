@@ -23,15 +23,15 @@ fn story_of(source: Str, seed: u64, after: F64 = 0.0) -> List<Text> {
   formation = first_shape_formed(parsed, seed, after)
   story = tell(formation, parsed.rules)
   expect all_lasted(story, formation.history)
-  story.map(step => parsed.rules[step.event.rule].name)
+  story.steps.map(step => parsed.rules[step.event.rule].name)
 }
 
-// Returns each slot that the first of these steps changes, with each step that needs that change.
-fn needs_of_first(story: [Step]) -> List<(Slot, Size)> {
+// Returns each slot that this step changes, with each step that needs that change.
+fn needs_of_step(at: Int, story: Story) -> List<(Slot, Size)> {
   var found = List<(Slot, Size)>()
-  for slot, change in story[0].uses {
+  for slot, change in story.steps[at].uses {
     if change.before == change.after { continue }
-    for later in story[1..] {
+    for later in story.steps[at + 1..] {
       use = later.uses.get(slot) else continue
       found.push((slot, later.event_id))
       if use.before != use.after { break }
@@ -39,8 +39,8 @@ fn needs_of_first(story: [Step]) -> List<(Slot, Size)> {
 
     // A plain step needs a release until the same bond is made again.
     :bond(place, some(partner)) = change.before else continue
-    for later in story[1..] {
-      if later.cuts.has(Bond(place, partner)) { found.push((slot, later.event_id)) }
+    for later in story.steps[at + 1..] {
+      if story.released_for(later).has(Bond(place, partner)) { found.push((slot, later.event_id)) }
       if later.uses.get(slot)?.after == change.before { break }
     }
   }
@@ -49,11 +49,11 @@ fn needs_of_first(story: [Step]) -> List<(Slot, Size)> {
 }
 
 // Whether every step but the last made a change that lasted. It looks at each firing in between.
-fn all_lasted(story: [Step], run: History) -> Bool {
-  expect story.all(step => run.events[step.event_id] == step.event)
-  every at in 0..story.size - 1 {
-    needs_of_first(story[at..]).any(((slot, needed)) => {
-      made = story[at].event_id
+fn all_lasted(story: Story, run: History) -> Bool {
+  expect story.steps.all(step => run.events[step.event_id] == step.event)
+  every at in 0..story.steps.size - 1 {
+    needs_of_step(at, story).any(((slot, needed)) => {
+      made = story.steps[at].event_id
       every event in made + 1..=needed {
         slot.fact_before(event, run) != slot.fact_before(made, run)
       }
@@ -67,9 +67,9 @@ fn can_fire(sides: Sides, graph: [mixture.Molecule], molecules: [Size]) -> Bool 
 }
 
 // Whether each step can fire in turn from the start, and the last one completes the assembly.
-fn forms_assembly(story: [Step], formation: Formation, rules: [Sides]) -> Bool {
+fn forms_assembly(story: Story, formation: Formation, rules: [Sides]) -> Bool {
   var graph = copy formation.history.start.molecules, was_formed = false
-  for step in story {
+  for step in story.steps {
     sides = rules[step.event.rule]
     if not can_fire(sides, graph, step.event.molecules) { return false }
     was_formed = reference.is_match(formation.form, graph, formation.molecules)
@@ -86,8 +86,8 @@ fn expect_true_story(rules: [Sides], edit rng: random.Rng, seed: u64, timed: [Ti
   formation = history.run_until_formed(edit run, form, after: 1.0, until: 3.0) else return
 
   story = tell(formation, sample.rules)
-  expect every at in 1..story.size { story[at - 1].event_id < story[at].event_id }
-  expect story.last()?.event_id == formation.history.events.size - 1
+  expect every at in 1..story.steps.size { story.steps[at - 1].event_id < story.steps[at].event_id }
+  expect story.steps.last()?.event_id == formation.history.events.size - 1
   expect forms_assembly(story, formation, rules)
   expect all_lasted(story, formation.history)
 }
@@ -110,21 +110,21 @@ test "a story is just as true if some of its steps were timed, and share a time"
 }
 
 // Leaves out one step, and the later ones that then have no match.
-fn without_step(story: [Step], skipped: Int, formation: Formation, rules: [Sides]) -> List<Step> {
+fn without_step(story: Story, skipped: Int, formation: Formation, rules: [Sides]) -> Story {
   var graph = copy formation.history.start.molecules, kept = List<Step>()
-  for at, step in story {
+  for at, step in story.steps {
     sides = rules[step.event.rule]
     if at == skipped or not can_fire(sides, graph, step.event.molecules) { continue }
     graph = reference.rewritten(graph, sides.right, step.event.molecules)
     kept.push(step)
   }
 
-  kept
+  Story { ..story, steps: kept }
 }
 
-fn without_unneeded_steps(take story: List<Step>) -> List<Step> {
-  for at in reverse 0..story.size - 1 {
-    if needs_of_first(story[at..]).is_empty() { _ = story.remove(at) }
+fn without_unneeded_steps(take story: Story) -> Story {
+  for at in reverse 0..story.steps.size - 1 {
+    if needs_of_step(at, story).is_empty() { _ = story.steps.remove(at) }
   }
 
   story
@@ -144,9 +144,9 @@ test "without any one step, a story can't reach its end by steps that lasted" (s
   story = tell(formation, sample.rules)
   expect forms_assembly(story, formation, rules)
   expect all_lasted(story, formation.history)
-  for skipped in 0..story.size - 1 {
+  for skipped in 0..story.steps.size - 1 {
     shorter = without_step(story, skipped, formation, rules)
-    expect shorter.last() != story.last()
+    expect shorter.steps.last() != story.steps.last()
       or not forms_assembly(shorter, formation, rules)
       or not all_lasted(without_unneeded_steps(shorter), formation.history)
   }
@@ -249,9 +249,10 @@ test "a two-footed random walk's story is those 23 steps, whenever they lasted" 
       }
     }
 
-    direct = last_taken.values().sorted().map(at => steps.step_of(formation, parsed.rules, at))
+    events = last_taken.values().sorted()
+    direct = Story { steps: events.map(event => steps.step_of(formation, parsed.rules, event)) }
     story = tell(formation, parsed.rules)
-    expect direct.size == 23 and all_lasted(story, formation.history)
+    expect direct.steps.size == 23 and all_lasted(story, formation.history)
     expect (story == direct) == all_lasted(direct, formation.history)
     if story == direct { direct_seeds.push(seed) }
   }
@@ -342,9 +343,9 @@ test "among links that join and part, a story's steps are of their sorts, and la
 }
 
 // Whether a local step still finds the path that the story chose for it. Another might do as well.
-fn keeps_paths(story: [Step], formation: Formation, rules: [Sides]) -> Bool {
+fn keeps_paths(story: Story, formation: Formation, rules: [Sides]) -> Bool {
   var graph = copy formation.history.start.molecules
-  for step in story {
+  for step in story.steps {
     is_as_needed = step.uses.all((slot, use) => {
       slot.fact_of(graph[slot.place().molecule].sites[slot.place().site]) == use.before
     })
@@ -363,9 +364,9 @@ test "a story has no release that its plain steps could do without" {
   seed = u64(each(List.filled_by(300, at => at) + [494, 3098]))
   (formation, sample, rules) = signal_run(seed) else return
   story = tell(formation, sample.rules)
-  for skipped in 0..story.size - 1 {
+  for skipped in 0..story.steps.size - 1 {
     shorter = without_step(story, skipped, formation, rules)
-    expect shorter.last() != story.last()
+    expect shorter.steps.last() != story.steps.last()
       or not forms_assembly(shorter, formation, rules)
       or not keeps_paths(shorter, formation, rules)
       or not all_lasted(without_unneeded_steps(shorter), formation.history)
@@ -375,7 +376,7 @@ test "a story has no release that its plain steps could do without" {
 // Replays just a step and those that its row says it needs, and those that they need.
 fn needs_are_enough(
   at: Int,
-  story: [Step],
+  story: Story,
   needs: [List<Int>],
   start: [mixture.Molecule],
   rules: [Sides],
@@ -386,11 +387,11 @@ fn needs_are_enough(
   }
 
   for earlier in needed.keys().sorted() {
-    event = story[earlier].event
+    event = story.steps[earlier].event
     graph = reference.rewritten(graph, rules[event.rule].right, event.molecules)
   }
 
-  can_fire(rules[story[at].event.rule], graph, story[at].event.molecules)
+  can_fire(rules[story.steps[at].event.rule], graph, story.steps[at].event.molecules)
 }
 
 fn expect_enough_needs(seed: u64) {
@@ -398,7 +399,7 @@ fn expect_enough_needs(seed: u64) {
   story = tell(formation, sample.rules)
   rows = story_table.rows(story_report.describe("lit", formation, story, sample))
   needs = rows.map(row => row.needed_steps().map(number => number - 1))
-  for at in 0..story.size {
+  for at in 0..story.steps.size {
     expect needs_are_enough(at, story, needs, formation.history.start.molecules, rules)
   }
 }

@@ -7,6 +7,7 @@ import ./mixture { Mixture, Place }
 import ./model { Model }
 import ./paths { Bond }
 import ./steps { Slot, Step }
+import ./story { Story }
 
 const min_digits = 6
 const exact_digits = 17  // Any float reads back exactly from this many significant digits.
@@ -70,12 +71,12 @@ fn digits_to_tell_apart(times: [F64]) -> Int {
   })
 }
 
-fn step_table(story: [Step], model: Model, names: Names) -> Text {
+fn step_table(story: Story, model: Model, names: Names) -> Text {
   var rows: List<List<Text>> = [["step", "time", "rule", "needs", "changes"]]
   var last_changed_by = Map<Slot, Int>(), last_released_by = Map<Bond, Int>()
-  digits = digits_to_tell_apart(story.map(step => step.event.time))
-  for at, step in story {
-    var needs = Set.of(step.cuts.filter_map(bond => last_released_by.get(bond)))
+  digits = digits_to_tell_apart(story.steps.map(step => step.event.time))
+  for at, step in story.steps {
+    var needs = Set.of(story.released_for(step).map(bond => last_released_by[bond]))
     for bond in step.broken_bonds() { last_released_by[bond] = at + 1 }
     for slot, use in step.uses {
       if last_changed_by.get(slot) is some(earlier) { needs.add(earlier) }
@@ -94,7 +95,7 @@ fn step_table(story: [Step], model: Model, names: Names) -> Text {
   unicode.format_table(rows, [:right, :left, :left, :left, :left])
 }
 
-pub fn describe(shape_name: Str, formation: Formation, story: [Step], model: Model) -> Text {
+pub fn describe(shape_name: Str, formation: Formation, story: Story, model: Model) -> Text {
   names = Names { kinds: model.kinds, mixture: formation.history.start }
   events = formation.history.events
   time = exact_time_text(events[events.size - 1].time)

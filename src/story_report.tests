@@ -105,7 +105,7 @@ test "each row says what a replay of the story needs and changes" (seed: u64) {
   var run = Simulation(sample, seed)
   formation = history.run_until_formed(edit run, form, after: 1.0, until: 3.0) else return
 
-  events = tell(formation, sample.rules).map(step => step.event)
+  events = tell(formation, sample.rules).steps.map(step => step.event)
   rows = printed_rows(formation, sample)
   expect rows.size == events.size
 
