@@ -1,6 +1,7 @@
 import random { Rng }
 import ./generated
 import ./history { Event }
+import ./mixture { Mixture }
 import ./steps { Use }
 
 fn step_at(event_id: Size) -> Step {
@@ -34,6 +35,13 @@ fn churn(edit bonds: Replay, edit rng: Rng) -> Map<Bond, Size> {
   released
 }
 
+// Lists each bond from both of its ends.
+fn present_bonds(bonds: Replay) -> List<Bond> {
+  List
+    .filled_by(3 * bonds.start.molecules.size, at => Place { molecule: at / 3, site: at % 3 })
+    .filter_map(place => bonds.partner(place).map(end => Bond(place, end)))
+}
+
 // Whether a path that ends on the last of `visited` can go on to molecule 1 by these bonds.
 fn has_path(bonds: [Bond], visited: [Size], entry: Place?, max_bonds: Int) -> Bool {
   molecule = visited[visited.size - 1]
@@ -64,17 +72,20 @@ fn has_trail(bonds: [Bond], max_bonds: Int) -> Bool {
 
 fn share_a_site(one: Bond, other: Bond) -> Bool { one.ends().any(end => other.ends().has(end)) }
 
-test "a step's cuts break every path that old bonds could make, with none to spare" (seed: u64) {
+test "a step's releases break every path that old bonds could make, with none to spare" (
+  seed: u64,
+) {
   var rng = random.new(seed), start = Mixture()
   for _ in 0..rng.between(2, 9) { start.add(0, 3) }
-  var bonds = Replay { start }
+  var bonds = Replay(start)
   released = churn(edit bonds, edit rng)
   span = Span { from: [0], to: [1], max_bonds: generated.random_limit(edit rng) }
   if bonds.path(span) is not none { return }
 
-  cuts = bonds.all_cuts(step_at(120), span, own: [])
-  present = bonds.partners.filter_map((place, partner) => partner.map(end => Bond(place, end)))
-  var gone = copy cuts
+  plain = PlainStep(step_at(120), span, bonds)
+  listed = plain.needed_releases(cuts: []).map(release => release.bond)
+  present = present_bonds(bonds)
+  var gone = copy listed
   for bond in reverse released.keys().sorted_by(bond => released[bond]) {
     if gone.any(later => share_a_site(later, bond) and released[later] > released[bond]) {
       gone.push(bond)
@@ -89,10 +100,10 @@ test "a step's cuts break every path that old bonds could make, with none to spa
   )
 
   // A bond that ran from one side to the other is listed, whatever its sites hold now.
-  sole = bonds.sole_cuts(step_at(120), span)
-  for spared in cuts.filter(cut => not sole.has(cut)) {
-    restored = released.keys().filter(bond => not cuts.any(cut => {
-      cut != spared and share_a_site(cut, bond) and released[cut] >= released[bond]
+  bridges = plain.bridges().map(release => release.bond)
+  for spared in listed.filter(bond => not bridges.has(bond)) {
+    restored = released.keys().filter(bond => not listed.any(kept => {
+      kept != spared and share_a_site(kept, bond) and released[kept] >= released[bond]
     }))
 
     expect has_trail(present + restored, span.max_bonds)
