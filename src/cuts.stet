@@ -1,7 +1,12 @@
-// Chooses the bonds that have to be gone for a story's plain steps to be plain in a replay.
+// Chooses the releases that a story's plain steps need.
 //
-// Those depend on which steps the story has, and the steps depend on them. So a story is told again
-// until a replay finds nothing to change.
+// A plain step could turn out local in a replay, through a bond whose release was left out. Such a
+// bond becomes one of the step's cuts, which have to be gone before it. There are three stages.
+// 1. As events are selected, `next_to_release` cuts each path that they leave.
+// 2. Once detours are removed, `revise` corrects the cuts from a replay. Cuts and steps depend on
+//    each other, so the story is told again until that changes nothing.
+// 3. `needed_releases` lists what each step needs of the releases that the finished story has,
+//    whether they're there for its cuts or for another reason.
 import ./history { History }
 import ./mixture { Place }
 import ./paths { Arrival, Bond, Span }
@@ -11,35 +16,53 @@ import ./steps { Step }
 import ./trails { Trails }
 
 pub type Cuts {
+  history: read History,
+  rules: [Rule],
   by_event: Map<Size, List<Bond>> = Map(),  // In the run, each was gone at the time of its event.
   dropped: Set<(Size, Bond)> = Set(),
-  pub readonly replayed: Set<Size> = Set(),  // The plain events of the last story to be replayed.
+  revised: Set<Size> = Set(),  // The plain events of the last story to be replayed.
 }
 
-pub fn Cuts.new() -> Cuts { Cuts {} }
+pub fn Cuts.new(history: History, rules: [Rule]) -> Cuts { Cuts { history, rules } }
 
 pub fn Cuts.of(self, event: Size) -> [Bond] {
   if @by_event.get(event) is some(bonds) { bonds } else { [] }
 }
 
-fn was_gone(bond: Bond, event: Size, history: History) -> Bool {
-  history.site_before(event, bond.one).partner != bond.other
+fn Cuts.was_gone(self, bond: Bond, event: Size) -> Bool {
+  @history.site_before(event, bond.one).partner != bond.other
 }
 
-// Cuts a path that would have made this plain event local.
-pub fn Cuts.add(edit self, event: Size, path: [Bond], history: History) {
-  gone = path.first_where(bond => was_gone(bond, event, history)) else panic("the event was plain")
-  @by_event.get_or_insert(event, []).push(gone)
+// Cuts a path that would have made this plain event local, and returns where.
+fn Cuts.cut_path(edit self, event: Size, path: [Bond]) -> ignorable Bond {
+  cut = path.first_where(bond => @was_gone(bond, event)) else panic("the event was plain")
+  @by_event.get_or_insert(event, []).push(cut)
+  cut
+}
+
+// Returns a cut of this event that the selected events don't yet release. `partner_of` gives the
+// bonds that they leave just before it.
+pub fn Cuts.next_to_release(edit self, event: Size, partner_of: fn(Place) -> Place?) -> Bond? {
+  fired = @history.events[event]
+  span = try paths.span_of(@rules[fired.rule], fired.molecules, :plain)
+  if @of(event).first_where(cut => partner_of(cut.one) == cut.other) is some(cut) { return cut }
+
+  // A replay has said which cuts it needs. Any path that's left may be made by a detour.
+  if @revised.has(event) { return none }
+
+  @cut_path(event, try span.path(@history.start, partner_of))
 }
 
 // A plain step gets the cuts that it turns out to rely on. It loses the others, but each only once,
 // so that revising comes to an end.
-fn Cuts.revise_step(edit self, plain: PlainStep, history: History) {
+fn Cuts.revise_step(edit self, plain: PlainStep) {
   event = plain.event
-  if plain.bonds.path(plain.span) is some(path) { return @add(event, path, history) }
+  if plain.bonds.path(plain.span) is some(path) {
+    @cut_path(event, path)
+    return
+  }
 
-  needed =
-    plain.bridges().map(release => release.bond).filter(bond => was_gone(bond, event, history))
+  needed = plain.bridges().map(release => release.bond).filter(bond => @was_gone(bond, event))
   edit own = @by_event.get_or_insert(event, [])
   own.retain(cut => {
     needed.has(cut) or plain.bonds.release_of(cut) is none or not @dropped.add((event, cut))
@@ -49,28 +72,23 @@ fn Cuts.revise_step(edit self, plain: PlainStep, history: History) {
 }
 
 // Replays a story, and returns whether that changed any cuts.
-pub fn Cuts.revise(edit self, story: [Step], history: History, rules: [Rule]) -> Bool {
+pub fn Cuts.revise(edit self, story: [Step]) -> Bool {
   var has_changed = false
-  @replayed.clear()
-  each_plain_step(story, history, rules, plain => {
+  @revised.clear()
+  each_plain_step(story, @history, @rules, plain => {
     before = copy @of(plain.event)
-    @revise_step(plain, history)
+    @revise_step(plain)
     if @of(plain.event) != before { has_changed = true }
-    @replayed.add(plain.event)
+    @revised.add(plain.event)
   })
 
   has_changed
 }
 
-// Returns all the releases that each plain step needs, including those that the story has anyway.
-pub fn Cuts.needed_releases(
-  self,
-  story: [Step],
-  history: History,
-  rules: [Rule],
-) -> Map<Size, List<Bond>> {
+// For the event of each plain step, returns the bonds whose releases it needs.
+pub fn Cuts.needed_releases(self, story: [Step]) -> Map<Size, List<Bond>> {
   var found = Map<Size, List<Bond>>()
-  each_plain_step(story, history, rules, plain => {
+  each_plain_step(story, @history, @rules, plain => {
     found[plain.event] = plain.needed_releases(@of(plain.event)).map(release => release.bond)
   })
 

@@ -7,8 +7,7 @@
 // Each event that's added has a change that lasted until the next kept event to use that slot. That
 // stays true as others are added, since they can only bring that next user nearer.
 //
-// A plain step could turn out local in a replay, through a bond whose release was left out. Then
-// that bond becomes one of the step's cuts, and the last event to release it is added.
+// A plain event also needs some bonds to be gone, which cuts.stet chooses.
 import ./cuts { Cuts }
 import ./detours
 import ./history { Formation, History }
@@ -96,9 +95,8 @@ fn Selection.partner_before(self, event: Size, place: Place, history: History) -
   history.site_before(@unused_since(:bond(place), event), place).partner
 }
 
-// Keeps the releases of a plain event's cuts, and cuts each path that the kept events still leave.
-// For an event that was in the last story, a replay has said which cuts it needs without detours.
-fn Selection.keep_plain(
+// Keeps the last release of each bond that has to be gone before this event.
+fn Selection.keep_releases(
   edit self,
   event: Size,
   edit chosen: Cuts,
@@ -106,21 +104,11 @@ fn Selection.keep_plain(
   rules: [Rule],
 ) {
   history = formation.history
-  fired = history.events[event]
-  span = paths.span_of(rules[fired.rule], fired.molecules, :plain) else return
   loop {
-    unreleased =
-      chosen.of(event).first_where(cut => @partner_before(event, cut.one, history) == cut.other)
-    if unreleased is some(cut) {
-      slot = Slot.bond(cut.one)
-      changes = @timelines.get_or_insert_by(slot, () => Timeline(slot, history))
-      @keep_with_causes(changes.last_replacer(:bond(cut.one, cut.other), event), formation, rules)
-      continue
-    }
-
-    if chosen.replayed.has(event) { return }
-    path = span.path(history.start, place => @partner_before(event, place, history)) else return
-    chosen.add(event, path, history)
+    cut = chosen.next_to_release(event, place => @partner_before(event, place, history)) else return
+    slot = Slot.bond(cut.one)
+    changes = @timelines.get_or_insert_by(slot, () => Timeline(slot, history))
+    @keep_with_causes(changes.last_replacer(:bond(cut.one, cut.other), event), formation, rules)
   }
 }
 
@@ -135,7 +123,7 @@ fn tell_with(edit chosen: Cuts, formation: Formation, rules: [Rule]) -> List<Ste
     checked = selection.kept.size
     var at = 0
     while at < selection.kept.size {
-      selection.keep_plain(selection.kept.key_at(at), edit chosen, formation, rules)
+      selection.keep_releases(selection.kept.key_at(at), edit chosen, formation, rules)
       at += 1
     }
   }
@@ -153,14 +141,10 @@ fn tell_with(edit chosen: Cuts, formation: Formation, rules: [Rule]) -> List<Ste
 }
 
 pub fn tell(formation: Formation, rules: [Rule]) -> Story {
-  var chosen = Cuts()
+  var chosen = Cuts(formation.history, rules)
   loop {
     told = tell_with(edit chosen, formation, rules)
-    if not chosen.revise(told, formation.history, rules) {
-      return Story {
-        needed_releases: chosen.needed_releases(told, formation.history, rules),
-        steps: told,
-      }
-    }
+    if chosen.revise(told) { continue }
+    return Story { needed_releases: chosen.needed_releases(told), steps: told }
   }
 }
