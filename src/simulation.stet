@@ -6,17 +6,9 @@ import ./mixture { Mixture, Place }
 import ./model { Model }
 import ./pieces
 import ./schedule { Due, Schedule }
+import ./stopwatch { Stopwatch }
 import ./tally { Tally, Tracked }
 import ./tethers { Tether, Tethers }
-
-// A seed's output depends on each time being rounded to a float. That stops when the time
-// multiplied by the total activity reaches this, where it would move a firing by 1/10,000 of the
-// mean wait.
-const usual_rounding_limit = 1e12
-
-// After a timed firing, rounding could make the counts depend on when that was. So it stops as soon
-// as a seed's output is allowed to change.
-const timed_rounding_limit = 1e9
 
 // The time is rounded up to a float.
 pub data Firing { time: F64, rule: Size, molecules: List<Size>, changed: List<Place> }
@@ -54,7 +46,7 @@ pub type Simulation {
   counts: List<i128> = [],
   pub readonly schedule: Schedule,
   rng: Rng,
-  rounding_limit: F64 = usual_rounding_limit,
+  stopwatch: Stopwatch = Stopwatch(),
   // This is drawn as soon as the last firing is done, so that pausing a run doesn't change it.
   upcoming: Upcoming? = none,
 }
@@ -106,7 +98,7 @@ pub fn Simulation.new(take model: Model, seed: u64) -> Simulation {
     rng,
   }
 
-  created.plan_after(Instant(0.0))
+  created.plan_next()
   created
 }
 
@@ -159,19 +151,14 @@ pub fn Simulation.activity(self, rule: Size) -> F64 {
 
 // Draws the next firing by rate. After a timed firing, that replaces one that never happened, which
 // biases nothing, since an exponential wait has no memory.
-fn Simulation.plan_after(edit self, now: Instant) {
+fn Simulation.plan_next(edit self) {
   @counts = @tally.counts() else fail Overflow.matches
   activities = List.filled_by(@model.rules.size, rule => @activity(rule))
   total = activities.sum()
   if not total.is_finite() { fail Overflow.rates }
 
   wait = -(1.0 - @rng.float()).ln() / total
-  time = if now.is_between_floats() or now.rounded_up() * total >= @rounding_limit {
-    now.plus(wait)
-  } else {
-    Instant(now.rounded_up() + wait)
-  }
-
+  time = @stopwatch.after(wait, activity: total)
   @upcoming = @rng.weighted(activities).map(rule => Upcoming { time, rule })
 }
 
@@ -180,22 +167,30 @@ pub fn Simulation.is_past_rounding(self) -> Bool {
   @upcoming is some(next) and next.time.is_between_floats()
 }
 
-// In a tie with the upcoming firing, timed ones go first, so that nothing comes between them.
-fn Simulation.due_by_schedule(edit self, deadline: F64) -> Due? {
+// Moves on to the next timed firing, if it's due. In a tie with the upcoming firing, timed ones go
+// first, so that nothing comes between them.
+inline fn Simulation.advance_by_schedule(edit self, deadline: F64) -> Due? {
+  if @schedule.next_time() is none { return none }
+
   limit = if @upcoming is some(next) { min(next.time.rounded_down(), deadline) } else { deadline }
-  @schedule.take_due(limit, @model.rules, @mixture, rule => {
+  due = try @schedule.take_due(limit, @model.rules, @mixture, rule => {
     var matches = @tally.matches(@left_sides[rule], @mixture)
     matches.retain(molecules => @model.rules[rule].is_canonical(molecules))
     @rng.shuffle(edit matches)  // If matches compete, each is as likely to go first.
     matches
   })
+
+  @stopwatch.advance_to_timed(due.time)
+  due
 }
 
-inline fn Simulation.due_by_rate(edit self, deadline: F64) -> Due? {
+// Moves on to the upcoming firing, if it's due.
+inline fn Simulation.advance_by_rate(edit self, deadline: F64) -> Due? {
   next = try @upcoming
   (time, rule) = (next.time.rounded_up(), next.rule)
   if time > deadline { return none }
 
+  @stopwatch.advance_to_drawn(next.time)
   left = @left_sides[rule]
   molecules = if @shares[rule] is some(share) {
     seconds = @tally.roots(left, piece: 1)
@@ -268,15 +263,13 @@ pub fn Simulation.fire_by(edit self, deadline: F64) -> Firing? {
     }
   }
 
-  timed = if @schedule.next_time() is none { none } else { @due_by_schedule(deadline) }
-  if timed is not none { @rounding_limit = timed_rounding_limit }
-  drawn = if timed is none { @upcoming?.time } else { none }
-  Due { time, rule, molecules } = try (timed else @due_by_rate(deadline))
+  Due { time, rule, molecules } =
+    try (@advance_by_schedule(deadline) else @advance_by_rate(deadline))
   changed = @model.rules[rule].fire(edit @mixture, molecules)
   @tally.update(@mixture, changed)
   @tethers.update(@mixture, changed)
   @counts.clear()  // If counting again fails, the old counts mustn't be read.
-  @plan_after(drawn else Instant(time))
+  @plan_next()
   Firing { time, rule, molecules, changed }
 }
 
