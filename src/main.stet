@@ -2,6 +2,7 @@
 import cli
 import io
 import system
+import ./amount
 import ./history
 import ./model { Model }
 import ./report
@@ -68,7 +69,7 @@ fn print(text: Str) {
 
 fn print_time_course(loaded: Model, options: RunOptions) {
   var run = Simulation(loaded, seed_or_fresh(options.seed))
-  until = options.until.abs()  // Otherwise -0 would be printed with its sign.
+  until = amount.without_minus_zero(options.until)
   report.write_time_course(edit run, until, options.samples, line => print(line))
 }
 

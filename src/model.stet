@@ -3,11 +3,11 @@ import scan { Scanner }
 import ./kinds { Kind }
 import ./locality { Locality, any_length }
 import ./mixture { Mixture }
-import ./notation { name_bytes, read_count, read_new_name, read_number, read_pattern }
+import ./notation { name_bytes, read_amount, read_count, read_new_name, read_number, read_pattern }
 import ./pattern { Pattern }
 import ./pieces { Piece }
 import ./rule { Rate, Rule }
-import ./schedule { Time, Timed }
+import ./schedule { Timed }
 
 const byte_order_mark = "\u{feff}"
 
@@ -57,14 +57,7 @@ fn Model.read_start(edit self, edit input: Scanner) {
   @starts.push(Start { copies, contents })
 }
 
-fn read_rate(edit input: Scanner) -> Rate {
-  word = read_number(edit input)
-  if word.text.to_float() is some(number) and Rate.of(number) is some(rate) {
-    return rate.abs()  // Otherwise -0 would be printed with its sign.
-  }
-
-  fail input.error_at(word.offset, "expected a rate of 0 or more, such as 2.5 or 1e-3")
-}
+fn read_rate(edit input: Scanner) -> Rate { read_amount(edit input, "rate", "2.5 or 1e-3") }
 
 fn Model.read_rule(edit self, edit input: Scanner) {
   name = read_new_name(edit input, "rule", @rules.map(known => known.name))
@@ -121,18 +114,9 @@ fn Model.read_direction(
   }
 }
 
-fn read_time(edit input: Scanner) -> Time {
-  word = read_number(edit input)
-  if word.text.to_float() is some(number) and Time.of(number) is some(time) {
-    return time.abs()  // Otherwise -0 would be printed with its sign.
-  }
-
-  fail input.error_at(word.offset, "expected a time of 0 or more, such as 2.5 or 1e3")
-}
-
 // Reads what follows the first word of `at 10 fire add`.
 fn Model.read_timed(edit self, edit input: Scanner) {
-  time = read_time(edit input)
+  time = read_amount(edit input, "time", "2.5 or 1e3")
   notation.expect_keyword(edit input, "fire")
   name = notation.read_rule_name(edit input)
   rule = @rules.find_where(known => known.name == name.text)

@@ -1,5 +1,6 @@
 // Reads the notation for kinds of molecule and for patterns.
 import scan { Scanner }
+import ./amount { Amount }
 import ./kinds { Kind, SiteKind }
 import ./mixture { Place }
 import ./pattern { Link, Part, Pattern, Test }
@@ -30,6 +31,15 @@ pub fn read_count(edit input: Scanner) -> Size {
   word = read_number(edit input)
   if word.text.to_int() is some(number) and Size.of(number) is some(count) { return count }
   fail input.error_at(word.offset, "expected a number of copies, such as 100")
+}
+
+pub fn read_amount(edit input: Scanner, noun: Str, examples: Str) -> Amount {
+  word = read_number(edit input)
+  if word.text.to_float() is some(number) and Amount.of(number) is some(given) {
+    return amount.without_minus_zero(given)
+  }
+
+  fail input.error_at(word.offset, "expected a {noun} of 0 or more, such as {examples}")
 }
 
 fn read_name(edit input: Scanner, noun: Str, bytes: AsciiSet = name_bytes) -> Word {

@@ -1,12 +1,13 @@
 // A rule turns a match of its left side into a match of its right side.
 part proofs/rule
 
+import ./amount { Amount }
 import ./locality { Locality }
 import ./mixture { Mixture, Place }
 import ./pattern { Link, Part, Pattern, Test, is_at, locate }
 import ./pieces
 
-pub type Rate = F64 where it.is_finite() and it >= 0.0
+pub type Rate = Amount
 
 // The places are in the rule's left side.
 type Action = release(Place) | bind(Place, Place) | set_state(Place, Size)
