@@ -19,11 +19,11 @@ type Group {
 // A subset of the pieces is a number, with a digit for how many it has from each group.
 fn Group.copies_in(self, subset: Size) -> Size { subset / @unit % (@copies + 1) }
 
-type Match { group: Size, root: Size }
+type Match { group_id: Size, root: Size }
 
 pub type Disjoint {
-  groups: List<Group>,
-  counts: List<i128>,  // For each subset.
+  groups: List<Group>,  // A group's id is its position here.
+  counts: List<i128>,   // For each subset.
   has_overflowed: Bool = false,
 }
 
@@ -37,8 +37,8 @@ pub fn Disjoint.new(forms: [Pattern], mixture: Mixture) -> Disjoint {
 
   var created = Disjoint { groups, counts: List.filled(subsets, i128(0)) }
   created.counts[0] = 1
-  for group in 0..created.groups.size {
-    for root in 0..mixture.molecules.size { created.refresh(Match { group, root }, mixture) }
+  for group_id in 0..created.groups.size {
+    for root in 0..mixture.molecules.size { created.refresh(Match { group_id, root }, mixture) }
   }
 
   created
@@ -54,18 +54,20 @@ fn Disjoint.count_avoiding(self, subset: Size, molecules: [Size], matches: [Matc
   var count = @counts[subset]
   if subset == 0 or count == 0 { return count }
 
-  var avoided = Set.of(matches.filter(other => @groups[other.group].copies_in(subset) > 0))
-  for group, pieces in @groups {
-    if pieces.copies_in(subset) == 0 { continue }
+  var avoided = Set.of(matches.filter(other => @groups[other.group_id].copies_in(subset) > 0))
+  for group_id, group in @groups {
+    if group.copies_in(subset) == 0 { continue }
     for molecule in molecules {
-      for root in pieces.holders.get(molecule) else continue { avoided.add(Match { group, root }) }
+      for root in group.holders.get(molecule) else continue {
+        avoided.add(Match { group_id, root })
+      }
     }
   }
 
   // Each choice that has any of those is taken off once, for the first that it has.
   in_order = avoided.into_list()
   for at, first in in_order {
-    group = @groups[first.group]
+    group = @groups[first.group_id]
     count -= group.copies_in(subset)
       * @count_avoiding(subset - group.unit, group.matches[first.root], in_order[..at])
   }
@@ -74,41 +76,42 @@ fn Disjoint.count_avoiding(self, subset: Size, molecules: [Size], matches: [Matc
 }
 
 // Counts the choices for a subset that would have a match of this group, which isn't kept.
-fn Disjoint.count_with(self, subset: Size, group: Size, molecules: [Size]) -> i128? {
-  copies = @groups[group].copies_in(subset)
+fn Disjoint.count_with(self, subset: Size, group_id: Size, molecules: [Size]) -> i128? {
+  copies = @groups[group_id].copies_in(subset)
   if copies == 0 { return 0 }
 
-  @count_avoiding(subset - @groups[group].unit, molecules, []).checked_mul(copies)
+  @count_avoiding(subset - @groups[group_id].unit, molecules, []).checked_mul(copies)
 }
 
 // Larger subsets go first, since they need the counts that smaller ones had without the match.
 fn Disjoint.add(edit self, added: Match, take molecules: List<Size>) {
   for subset in reverse 0..@counts.size {
-    gained = @count_with(subset, added.group, molecules)
+    gained = @count_with(subset, added.group_id, molecules)
     @counts[subset] = gained?.checked_add(@counts[subset]) else {
       @has_overflowed = true
       return
     }
   }
 
-  edit group = @groups[added.group]
+  edit group = @groups[added.group_id]
   for molecule in molecules { group.holders.get_or_insert(molecule, []).push(added.root) }
   group.matches[added.root] = molecules
 }
 
 fn Disjoint.remove(edit self, removed: Match) {
-  edit group = @groups[removed.group]
+  edit group = @groups[removed.group_id]
   molecules = group.matches.swap_remove(removed.root) else return
   for molecule in molecules { group.holders[molecule].retain(root => root != removed.root) }
   for subset in 0..@counts.size {
-    @counts[subset] -= @count_with(subset, removed.group, molecules) else panic("they were counted")
+    @counts[subset] -= @count_with(subset, removed.group_id, molecules)
+      else panic("they were counted")
   }
 }
 
 // Brings what's kept at one root up to date.
 fn Disjoint.refresh(edit self, kept: Match, mixture: Mixture) {
-  found = matching.match_at(@groups[kept.group].form, mixture, kept.root)
-  if @has_overflowed or found == @groups[kept.group].matches.get(kept.root) { return }
+  found = matching.match_at(@groups[kept.group_id].form, mixture, kept.root)
+  if @has_overflowed or found == @groups[kept.group_id].matches.get(kept.root) { return }
 
   @remove(kept)
   if found is some(molecules) { @add(kept, molecules) }
@@ -117,12 +120,12 @@ fn Disjoint.refresh(edit self, kept: Match, mixture: Mixture) {
 // Takes the mixture as it is after the change, and looks at the same roots as a census does.
 pub fn Disjoint.update(edit self, mixture: Mixture, changed: [Place]) {
   var touched = List<Match>()
-  for group, pieces in @groups {
-    for at, part in pieces.form.parts {
+  for group_id, group in @groups {
+    for at, part in group.form.parts {
       for place in changed {
         if part.test_of(place.site) is none { continue }
-        root = matching.possible_root(pieces.form, mixture, at, place.molecule) else continue
-        touched.push(Match { group, root })
+        root = matching.possible_root(group.form, mixture, at, place.molecule) else continue
+        touched.push(Match { group_id, root })
       }
     }
   }

@@ -64,24 +64,33 @@ fn extended(layouts: [List<Size>], base: Pattern, added: Pattern) -> List<List<S
   })
 }
 
+// Returns every layout of the whole of `added`. It gives up as soon as it has more than the limit.
+fn layouts_of(base: Pattern, added: Pattern, limit: Int) -> List<List<Size>>? {
+  var layouts: List<List<Size>> = [[]]
+  for _ in added.parts {
+    layouts = extended(layouts, base, added)
+    if layouts.size > limit { return none }
+  }
+
+  layouts
+}
+
 // Each pair of a match of `base` and a match of `added` that share a molecule is exactly one match
 // of one of the results.
 pub fn between(base: Pattern, added: Pattern) -> List<Pattern> {
-  var layouts: List<List<Size>> = [[]]
-  for _ in added.parts { layouts = extended(layouts, base, added) }
+  layouts = layouts_of(base, added, limit: Int.max_value()) else panic("no list is that long")
   layouts
     .filter(positions => positions.any(position => position < base.parts.size))
     .filter_map(positions => glued(copy base, added, positions))
 }
 
-// Pieces that can only slide along each other have about one overlap for each of their parts. Long
-// chains that could close a ring have far more, and a row and a column have exponentially many.
-pub fn are_many(base: Pattern, added: Pattern) -> Bool {
-  var layouts: List<List<Size>> = [[]]
-  for _ in added.parts {
-    layouts = extended(layouts, base, added)
-    if layouts.size > 3 * (base.parts.size + added.parts.size) { return true }
-  }
+// Pieces that can only slide along each other have about one overlap for each of their parts. This
+// leaves a margin above that, for short chains that could also close a ring. Long ones have far
+// more, and a row and a column have exponentially many. It only affects speed, and never a count.
+const max_overlaps_per_part = 3
 
-  false
+// Whether there are too many overlaps to count each as a pattern of its own.
+pub fn are_many(base: Pattern, added: Pattern) -> Bool {
+  layouts_of(base, added, limit: max_overlaps_per_part * (base.parts.size + added.parts.size))
+    is none
 }
