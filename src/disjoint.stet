@@ -5,7 +5,19 @@
 // matter in how many ways the pieces could overlap.
 import ./matching
 import ./mixture { Mixture, Place }
+import ./overlaps
 import ./pattern { Pattern }
+import ./pieces { Piece }
+
+// A Disjoint keeps a count for every subset of its pieces, even if most of them never overlap.
+const max_pieces = 6
+
+// Whether to count these pieces here, and not by taking off each way that they could overlap.
+pub fn suits(found: [Piece]) -> Bool {
+  found.size <= max_pieces and any later in 1..found.size {
+    found[..later].any(earlier => overlaps.are_many(found[later].form, earlier.form))
+  }
+}
 
 // The pieces that have one form, and its matches.
 type Group {

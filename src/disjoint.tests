@@ -1,6 +1,5 @@
 import random
 import ./generated
-import ./pieces
 import ./reference
 import ./rule { Rule }
 import ./samples { pattern_of }

@@ -1,10 +1,11 @@
 // Counts and draws the matches of whole patterns, which may have several pieces.
 //
-// There are too many such matches to list. But a pattern's count is the count of one piece, times
-// the count of the rest, less the pairs that share a molecule. Those pairs are the matches of other
-// patterns, which have fewer pieces. So every count follows exactly from the census.
-//
-// Where there would be too many of those other patterns, a Disjoint keeps the count instead.
+// There are too many such matches to list. So the census keeps the matches of each piece, which is
+// enough to draw one. A pattern is counted in one of two ways.
+// - Usually, a Formula works it out from the census. It's the count of one piece, times the count
+//   of the rest, less the pairs that share a molecule. Those pairs are the matches of other
+//   patterns, which have fewer pieces.
+// - If there would be too many of those other patterns, a Disjoint keeps the count by itself.
 import random { Rng }
 import ./census { Census }
 import ./disjoint { Disjoint }
@@ -14,11 +15,22 @@ import ./overlaps
 import ./pattern { Pattern }
 import ./pieces { Piece }
 
-// A Disjoint keeps a count for every subset of its pieces, even if most of them never overlap.
-const max_disjoint_pieces = 6
-
 // `rest` and `overlaps` are the ids of earlier terms.
 type Formula { form_id: Size, rest: Size? = none, overlaps: List<Size> = [] }
+
+// It's none if there are too many to count.
+fn Formula.count(self, census: Census, earlier: [i128]) -> i128? {
+  var count = i128(census.count(@form_id))
+  if @rest is some(rest) { count = try count.checked_mul(earlier[rest]) }
+  spec pairs = count
+  for at, overlap in @overlaps {
+    invariant count == pairs - @overlaps[..at].sum(done => count_of(done, earlier))
+
+    count -= earlier[overlap]
+  }
+
+  count
+}
 
 // How to count one pattern.
 type Term = formula(Formula) | disjoint(position: Size)
@@ -99,62 +111,79 @@ fn side_by_side(found: [Piece]) -> Pattern {
   whole
 }
 
-fn suits_disjoint(found: [Piece]) -> Bool {
-  found.size <= max_disjoint_pieces and any later in 1..found.size {
-    found[..later].any(earlier => overlaps.are_many(found[later].form, earlier.form))
-  }
+// Whether it still has all that it had before, and is as up to date.
+pub spec fn Tally.extends(self, before: Tally, mixture: Mixture) -> Bool {
+  (every other: Tracked {
+    if before.tracks(other) { @tracks(other) }
+  })
+    and (if before.is_current(mixture) { @is_current(mixture) })
+    and every form_id: Size {
+      if before.census.form_at(form_id) is some(kept) { @census.form_at(form_id) == kept }
+    }
 }
 
 pub fn Tally.track(edit self, whole: Pattern, mixture: Mixture) -> Tracked {
   require whole.is_well_formed()
   claim result.whole == whole and @tracks(result)
-  claim every other: Tracked {
-    if (old self).tracks(other) { @tracks(other) }
-  }
-
-  claim if (old self).is_current(mixture) { @is_current(mixture) }
-  claim every form_id: Size {
-    if (old self).census.form_at(form_id) is some(kept) { @census.form_at(form_id) == kept }
-  }
+  claim @extends(old self, mixture)
 
   found = pieces.split(whole)
+  form_ids = @track_pieces(found, mixture)
+  if not @terms.has(form_ids) {
+    term = @new_term(found, form_ids, mixture)
+    @terms[form_ids] = term
+  }
+
+  term_id = @terms.position(form_ids) else panic("it has a term by now")
+  Tracked { whole, term_id, pieces: found, form_ids }
+}
+
+// Adds the pieces to the census, and returns their form ids.
+fn Tally.track_pieces(edit self, found: [Piece], mixture: Mixture) -> List<Size> {
+  claim @has_forms(result, found) and @extends(old self, mixture)
+
   var form_ids = List<Size>()
   for at, piece in found {
     // Each id so far is that of its own piece, which is what `has_forms` asks for.
     invariant every done in 0..at { @census.form_at(form_ids[done]) == found[done].form }
-    invariant form_ids.size == at
-    invariant every other: Tracked {
-      if (old self).tracks(other) { @tracks(other) }
-    }
+    invariant form_ids.size == at and @extends(old self, mixture)
 
     form_ids.push(@census.track(piece.form, mixture))
   }
 
-  if @terms.position(form_ids) is some(term_id) {
-    return Tracked { whole, term_id, pieces: found, form_ids }
-  }
+  form_ids
+}
 
-  if suits_disjoint(found) {
-    @terms[form_ids] = :disjoint(@disjoints.size)
+// Chooses how to count these pieces together.
+fn Tally.new_term(edit self, found: [Piece], form_ids: [Size], mixture: Mixture) -> Term {
+  claim @extends(old self, mixture)
+  claim if found.size == 1 and form_ids is [form_id] { result == :formula(Formula { form_id }) }
+
+  if disjoint.suits(found) {
     @disjoints.push(Disjoint(found.map(piece => piece.form), mixture))
-    return Tracked { whole, term_id: @terms.size - 1, pieces: found, form_ids }
+    :disjoint(@disjoints.size - 1)
+  } else {
+    :formula(@new_formula(found, form_ids[0], mixture))
+  }
+}
+
+// This tracks the other patterns that the formula needs. The id is that of the first piece.
+fn Tally.new_formula(edit self, found: [Piece], form_id: Size, mixture: Mixture) -> Formula {
+  claim @extends(old self, mixture)
+  claim if found.size == 1 { result == Formula { form_id } }
+
+  var formula = Formula { form_id }
+  if found.size == 1 { return formula }
+
+  rest = side_by_side(found[1..])
+  formula.rest = @track(rest, mixture).term_id
+  for overlap in overlaps.between(rest, found[0].form) {
+    invariant @extends(old self, mixture)
+
+    formula.overlaps.push(@track(overlap, mixture).term_id)
   }
 
-  var formula = Formula { form_id: form_ids[0] }
-  if found.size > 1 {
-    rest = side_by_side(found[1..])
-    formula.rest = @track(rest, mixture).term_id
-    for overlap in overlaps.between(rest, found[0].form) {
-      invariant every other: Tracked {
-        if (old self).tracks(other) { @tracks(other) }
-      }
-
-      formula.overlaps.push(@track(overlap, mixture).term_id)
-    }
-  }
-
-  @terms[form_ids] = :formula(formula)
-  Tracked { whole, term_id: @terms.size - 1, pieces: found, form_ids }
+  formula
 }
 
 pub fn Tally.update(edit self, mixture: Mixture, changed: [Place]) {
@@ -183,24 +212,12 @@ pub fn Tally.counts(self) -> List<i128>? {
   for term_id in 0..@terms.size {
     invariant counts.size == term_id
 
-    formula = match @terms.value_at(term_id) {
-      :formula(known) => known
-      :disjoint(position) => {
-        counts.push(try @disjoints[position].count())
-        continue
-      }
+    count = match @terms.value_at(term_id) {
+      :formula(formula) => formula.count(@census, counts)
+      :disjoint(position) => @disjoints[position].count()
     }
 
-    var count = i128(@census.count(formula.form_id))
-    if formula.rest is some(rest) { count = try count.checked_mul(counts[rest]) }
-    spec pairs = count
-    for at, overlap in formula.overlaps {
-      invariant count == pairs - formula.overlaps[..at].sum(done => count_of(done, counts))
-
-      count -= counts[overlap]
-    }
-
-    counts.push(count)
+    counts.push(try count)
   }
 
   counts
