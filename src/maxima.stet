@@ -9,29 +9,48 @@ pub fn Maxima.new(numbers: [Size]) -> Maxima {
   Maxima { nodes }
 }
 
-pub fn Maxima.set(edit self, position: Size, number: Size) {
-  var node = @nodes.size / 2 + position
-  @nodes[node] = number
-  while node > 1 {
-    node /= 2
-    @nodes[node] = max(@nodes[2 * node], @nodes[2 * node + 1])
+// What one caller has found so far. For each node that it has entered, this has a bound on the
+// numbers below it that haven't been found.
+pub type Progress { rest: Map<Size, Size> = Map() }
+
+pub fn Progress.new() -> Progress { Progress {} }
+
+// Returns a bound on the numbers that are left below this node.
+fn Maxima.find_under(
+  self,
+  node: Size,
+  limit: Size,
+  edit progress: Progress,
+  edit found: List<Size>,
+) -> ignorable Size {
+  largest = progress.rest.get(node) else @nodes[node]
+  if largest <= limit { return largest }
+
+  rest = if node >= @nodes.size / 2 {
+    found.push(node - @nodes.size / 2)
+    0
+  } else {
+    left = @find_under(2 * node, limit, edit progress, edit found)
+    max(left, @find_under(2 * node + 1, limit, edit progress, edit found))
   }
+
+  progress.rest[node] = rest
+  rest
 }
 
-fn Maxima.add_above(self, limit: Size, node: Size, edit found: List<Size>) {
-  if @nodes[node] <= limit { return }
-  if node >= @nodes.size / 2 { return found.push(node - @nodes.size / 2) }
-
-  @add_above(limit, 2 * node, edit found)
-  @add_above(limit, 2 * node + 1, edit found)
-}
-
-// Returns the positions in `from..to` whose numbers are above the limit, in any order.
-pub fn Maxima.above(self, limit: Size, from: Size, to: Size) -> List<Size> {
+// Returns the positions in `from..to` whose numbers are above the limit, in any order. It leaves
+// out those that it has already returned with this `progress`.
+pub fn Maxima.more_above(
+  self,
+  limit: Size,
+  from: Size,
+  to: Size,
+  edit progress: Progress,
+) -> List<Size> {
   var low = @nodes.size / 2 + from, high = @nodes.size / 2 + to, found = List<Size>()
   while low < high {
-    if low % 2 == 1 { @add_above(limit, low, edit found) }
-    if high % 2 == 1 { @add_above(limit, high - 1, edit found) }
+    if low % 2 == 1 { @find_under(low, limit, edit progress, edit found) }
+    if high % 2 == 1 { @find_under(high - 1, limit, edit progress, edit found) }
     low = (low + 1) / 2
     high /= 2
   }

@@ -2,7 +2,7 @@
 //
 // A change lasts until the slot next goes back to what it was just before that change.
 import ./history { History }
-import ./maxima { Maxima }
+import ./maxima { Maxima, Progress }
 import ./steps { Fact, Slot }
 
 // A stretch of the run in which the slot held one fact. It starts with the first event to find it.
@@ -75,7 +75,7 @@ pub fn Timeline.has_lasted(self, maker: Size, user: Size) -> Bool {
 
 // Returns the period that a change from this source began, if that made the fact of period `needed`
 // and lasted until then. Only the latest change from a source can have lasted.
-fn Timeline.lasting_change(self, source_id: Size, needed: Size) -> Size? {
+fn Timeline.direct_change(self, source_id: Size, needed: Size) -> Size? {
   begun = (try @last_period_of(source_id, up_to: needed)) + 1
   if @periods[begun].fact_id == @periods[needed].fact_id { begun } else { none }
 }
@@ -93,58 +93,63 @@ fn Timeline.count_before(self, period: Size, fact_id: Size) -> Size {
   @facts.value_at(fact_id).periods.partition_point(other => other < period)
 }
 
-fn Timeline.set_hidden(edit self, period: Size, is_hidden: Bool) {
-  fact_id = @periods[period].fact_id
-  @expiries[fact_id].set(
-    @count_before(period, fact_id),
-    if is_hidden { 0 } else { @expiry(period) },
-  )
+// A breadth-first search for a route, which goes back from its end.
+type Search {
+  first: Size,                            // The period that the route starts from.
+  user: Size,                             // The event that it leads to.
+  next_of: Map<Size, Size> = Map(),       // For each event reached, the next on its route.
+  progress: Map<Size, Progress> = Map(),  // Through the expiries of each fact, by its id.
 }
 
-// Returns each source's `lasting_change`, if that's after `first` and isn't hidden. A free site has
-// a source for each partner that it ever had, which may be too many to try each time.
-fn Timeline.lasting_changes(edit self, first: Size, needed: Size) -> List<Size> {
+// Returns the events of the route from this one, without the user at its end.
+fn Search.route_from(self, event: Size) -> List<Size> {
+  var route = List<Size>(), at = event
+  while at != @user {
+    route.push(at)
+    at = @next_of[at]
+  }
+
+  route
+}
+
+// Returns the events that made the fact of period `needed`, and whose change lasted until then, if
+// the search hasn't reached them yet. A free site has a source for each partner that it ever had,
+// which may be too many to try each time, so this goes by their expiries.
+fn Timeline.unreached_makers(edit self, needed: Size, edit search: Search) -> List<Size> {
   fact_id = @periods[needed].fact_id
   Occurrences { periods, sources } = @facts.value_at(fact_id)
   if not @expiries.has(fact_id) {
     @expiries[fact_id] = Maxima(periods.map(period => @expiry(period)))
   }
 
-  @expiries[fact_id].above(
+  found = @expiries[fact_id].more_above(
     needed,
-    from: @count_before(first + 1, fact_id),
+    from: @count_before(search.first + 1, fact_id),
     to: @count_before(needed + 1, fact_id),
+    edit search.progress.get_or_insert(fact_id, Progress()),
   )
+
+  // Their order decides between routes of one length, so it shouldn't depend on how a Maxima is
+  // laid out. No two have the same source, and the source that first led to this fact goes first.
+  found
     .map(position => periods[position])
     .sorted_by(begun => sources.position(@periods[begun - 1].fact_id) else panic("it's a source"))
+    .map(begun => @maker_of(begun))
 }
 
 // Returns the fewest events that take the slot from what it held before `since` to the other fact
 // that it held before `user`, with each change lasting until the next, and the last until `user`.
+// It only edits the timeline to add to the cache of expiries.
 pub fn Timeline.shortest_route(edit self, since: Size, user: Size) -> List<Size> {
-  first = @period_before(since)
-
-  // A breadth-first search from the end, which maps each event to the next on its route.
-  var next_of = Map<Size, Size>.of_pairs([(user, user)]), at = 0
+  var search = Search { first: @period_before(since), user }, event = user, at = 0
   loop {
-    event = next_of.key_at(at)
     needed = @period_before(event)
-    if @lasting_change(@periods[first].fact_id, needed) is some(begun) {
-      var route: List<Size> = [@maker_of(begun)], next = event
-      while next != user {
-        route.push(next)
-        next = next_of[next]
-      }
-
-      for maker in next_of.keys()[1..] { @set_hidden(@period_before(maker + 1), false) }
-      return route
+    if @direct_change(@periods[search.first].fact_id, needed) is some(begun) {
+      return [@maker_of(begun)] + search.route_from(event)
     }
 
-    for begun in @lasting_changes(first, needed) {
-      next_of[@maker_of(begun)] = event
-      @set_hidden(begun, true)  // So this search won't come across it again.
-    }
-
+    for maker in @unreached_makers(needed, edit search) { search.next_of[maker] = event }
+    event = search.next_of.key_at(at)
     at += 1
   }
 }
