@@ -1,7 +1,8 @@
 // Removes the steps that a story can do without, such as a step back and the step that repairs it.
 // A detour stays if, without it, another step would have no change that lasted until it's needed.
+import ./numbering { Move, Numbered }
 import ./paths { Bond }
-import ./steps { Fact, Slot, Step }
+import ./steps { Slot, Step }
 
 // Replaying a story once for each step takes about 2 s at this length, and grows with its square.
 const longest_to_replay = 20_000
@@ -9,15 +10,12 @@ const longest_to_replay = 20_000
 // A longer story only loses detours of up to this many steps, once those inside them are gone.
 const longest_local_detour = 20
 
-// A step's use of a slot, with it and its facts numbered, since a story is replayed many times.
-type Move { slot: Size, before: Size, after: Size }
-
-// The kept steps that use a move's slot just before it and just after it.
+// The kept steps that use a move's subject just before it and just after it.
 type Neighbors { earlier: Int? = none, later: Int? = none }
 
 // A story that's being shortened. A step is its position in the story that was given.
 type Draft {
-  slots: List<Slot>,
+  slots: List<Slot>,  // One for each subject.
   moves: List<List<Move>>,
   neighbors: List<List<Neighbors>>,  // One for each move.
 }
@@ -27,7 +25,7 @@ fn Draft.new(take slots: List<Slot>, take moves: List<List<Move>>) -> Draft {
   var draft = Draft { slots, moves, neighbors: [] }
   for step in 0..draft.moves.size {
     draft.neighbors.push(draft.moves[step].map(move => Neighbors {
-      earlier: replace(edit last_users[move.slot], step),
+      earlier: replace(edit last_users[move.subject], step),
     }))
 
     draft.set_kept(step, true)
@@ -36,8 +34,9 @@ fn Draft.new(take slots: List<Slot>, take moves: List<List<Move>>) -> Draft {
   draft
 }
 
-fn Draft.move_on(self, slot: Size, step: Int) -> Size {
-  @moves[step].find_where(move => move.slot == slot) else panic("neighbors use the same slot")
+fn Draft.move_on(self, subject: Size, step: Int) -> Size {
+  @moves[step].find_where(move => move.subject == subject)
+    else panic("neighbors use the same subject")
 }
 
 // A step that's taken out remembers its neighbors, so steps can be put back in the opposite order.
@@ -45,7 +44,7 @@ fn Draft.set_kept(edit self, step: Int, is_kept: Bool) {
   for at, move in @moves[step] {
     around = @neighbors[step][at]
     if around.earlier is some(earlier) {
-      @neighbors[earlier][@move_on(move.slot, earlier)].later = if is_kept {
+      @neighbors[earlier][@move_on(move.subject, earlier)].later = if is_kept {
         step
       } else {
         around.later
@@ -53,7 +52,7 @@ fn Draft.set_kept(edit self, step: Int, is_kept: Bool) {
     }
 
     if around.later is some(later) {
-      @neighbors[later][@move_on(move.slot, later)].earlier = if is_kept {
+      @neighbors[later][@move_on(move.subject, later)].earlier = if is_kept {
         step
       } else {
         around.earlier
@@ -67,7 +66,7 @@ fn Draft.needed_changes(self, step: Int) -> List<(Slot, Int)> {
   var found = List<(Slot, Int)>()
   for at, move in @moves[step] {
     if move.before != move.after and @neighbors[step][at].later is some(user) {
-      found.push((@slots[move.slot], user))
+      found.push((@slots[move.subject], user))
     }
   }
 
@@ -103,12 +102,7 @@ fn Draft.try_removing(
   none
 }
 
-fn number_of(fact: Fact, edit facts: Set<Fact>) -> Size {
-  facts.add(fact)
-  facts.position(fact) else panic("it was just added")
-}
-
-// Takes a step if all the facts that it needs hold, and returns whether it did.
+// Takes a step if all the conditions that it needs hold, and returns whether it did.
 fn try_step(moves: [Move], edit holds: [Bool]) -> Bool {
   if not moves.all(move => holds[move.before]) { return false }
 
@@ -129,7 +123,7 @@ fn undo_step(moves: [Move], edit holds: [Bool]) {
   }
 }
 
-// Marks the last step, and each that's the only source of a fact that a marked one needs.
+// Marks the last step, and each that's the only source of a condition that a marked one needs.
 fn Draft.essential_steps(self, kept: [Int], holds_at_start: [Bool]) -> List<Bool> {
   var makers = List.filled(holds_at_start.size, List<Int>())
   for step in kept {
@@ -201,15 +195,15 @@ fn Draft.shorten(
 fn Draft.local_detour(self, first: Int, last: Int) -> List<Int>? {
   var detour: List<Int> = [first], at = 0
 
-  // What a slot is left with, if that's not what its next user needs.
+  // What a subject is left with, if that's not what its next user needs.
   var stale = Map<Size, Size>()
   while detour.get(at) is some(step) {
     if step == last or detour.size > longest_local_detour { return none }
 
     for position, move in @moves[step] {
-      fact = stale.swap_remove(move.slot) else move.before
-      if fact == move.after { continue }
-      stale[move.slot] = fact
+      condition = stale.swap_remove(move.subject) else move.before
+      if condition == move.after { continue }
+      stale[move.subject] = condition
       if @neighbors[step][position].later is some(user) { detour.push_unique(user) }
     }
 
@@ -236,36 +230,6 @@ fn Draft.shorten_locally(
   kept.filter(step => not removed.has(step))
 }
 
-// Makes each bond that's a step's cut one more slot, whose two facts are that it's gone and that
-// it's there. A change to that lasts as long as the same change to the site at its end.
-fn add_cut_moves(
-  story: [Step],
-  cuts_of: fn(Step) -> List<Bond>,
-  edit slots: List<Slot>,
-  edit moves: [List<Move>],
-  edit holds_at_start: List<Bool>,
-) {
-  cuts = Set.of(story.flat_map(step => cuts_of(step)))
-  if cuts.is_empty() { return }
-
-  (first_slot, first_fact) = (slots.size, holds_at_start.size)
-  slots.extend(cuts.map(bond => Slot.bond(bond.one)))
-  holds_at_start.grow_by(2 * cuts.size, false)
-  for at, step in story {
-    uses = cuts_of(step).map(bond => (bond, 0, 0))
-      + step.broken_bonds().map(bond => (bond, 1, 0))
-      + step.new_bonds().map(bond => (bond, 0, 1))
-
-    for (bond, before, after) in uses {
-      cut = cuts.position(bond) else continue
-      gone = first_fact + 2 * cut
-      is_first_use = not holds_at_start[gone] and not holds_at_start[gone + 1]
-      if is_first_use { holds_at_start[gone + before] = true }
-      moves[at].push(Move { slot: first_slot + cut, before: gone + before, after: gone + after })
-    }
-  }
-}
-
 // `cuts_of` gives the bonds that have to be gone before a step. Their sites may hold anything else.
 // `has_lasted(slot, maker, user)` says whether one step's change to a slot lasted until another
 // step, where both are positions in `story`.
@@ -275,18 +239,7 @@ pub fn remove(
   has_lasted: fn(Slot, Int, Int) -> Bool,
   replay_up_to: Size = longest_to_replay,
 ) -> List<Step> {
-  var facts = Set<Fact>(), first_facts = Map<Slot, Size>()
-  var moves = story.map(step => step.uses.map((slot, use) => {
-    before = number_of(use.before, edit facts)
-    if not first_facts.has(slot) { first_facts[slot] = before }
-    position = first_facts.position(slot) else panic("it was just added")
-    Move { slot: position, before, after: number_of(use.after, edit facts) }
-  }))
-
-  var holds_at_start = List.filled(facts.size, false)
-  for _, fact in first_facts { holds_at_start[fact] = true }
-  var slots = first_facts.keys()
-  add_cut_moves(story, cuts_of, edit slots, edit moves, edit holds_at_start)
+  Numbered { slots, moves, holds_at_start } = Numbered(story, cuts_of)
 
   // Removing one detour can show up another.
   var draft = Draft(slots, moves)

@@ -2,7 +2,7 @@ import random
 import ./history { Event }
 import ./mixture { Place }
 import ./paths { Bond }
-import ./steps { Slot, Use }
+import ./steps { Fact, Slot, Use }
 
 // Each change is a site of one molecule, with its state before and after.
 fn step_with(changes: [(Size, Size, Size)]) -> Step {
