@@ -143,7 +143,7 @@ fn PlainStep.new(step: Step, span: Span, bonds: Replay) -> PlainStep {
 }
 
 fn each_plain_step(story: [Step], history: History, rules: [Rule], visit: fn(PlainStep)) {
-  if rules.all(fired => fired.locality is none) { return }
+  if rules.all(fired => fired.pairing is none) { return }
 
   var bonds = Replay(history.start)
   for step in story {

@@ -26,7 +26,7 @@ const touching = "rule r: A(), B() <-> A(), B() @"
 
 test "each direction has its own local rate and limit" {
   rules = model_of("{touching} 1e-4 local 10 within 4, 5 local 0").rules
-  expect rules.map(rule => (rule.name, F64(rule.rate), rule.locality)) == [
+  expect rules.map(rule => (rule.name, F64(rule.rate), rule.pairing?.locality)) == [
     ("r", 1e-4, Locality { sort: :plain, max_bonds: 4 }),
     ("r.local", 10.0, Locality { sort: :local, max_bonds: 4 }),
     ("r.reverse", 5.0, Locality { sort: :plain, max_bonds: any_length }),
@@ -36,7 +36,7 @@ test "each direction has its own local rate and limit" {
 
 test "a limit may be as large as you like" {
   rules = model_of("{touching} 1 local 2 within {"9".repeat(30)}, 1").rules
-  expect rules[0].locality?.max_bonds == any_length
+  expect rules[0].pairing?.locality.max_bonds == any_length
 }
 
 test "a mistake in a local rate is pointed out" {

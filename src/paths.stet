@@ -22,13 +22,15 @@ pub data Span { from: List<Size>, to: List<Size>, max_bonds: Int }
 
 // Returns none unless the rule takes just this sort of match.
 pub fn span_of(fired: Rule, molecules: [Size], sort: Sort) -> Span? {
-  wanted = try fired.locality
-  if wanted.sort != sort { return none }
+  paired = try fired.pairing
+  if paired.locality.sort != sort { return none }
 
-  [from, to] = fired.piece_parts.map(parts => parts.map(part => molecules[part]))
-    else panic("a rule with a locality has two pieces")
-
-  Span { from, to, max_bonds: wanted.max_bonds }
+  [from, to] = paired.pieces
+  Span {
+    from: from.members.map(part => molecules[part]),
+    to: to.members.map(part => molecules[part]),
+    max_bonds: paired.locality.max_bonds,
+  }
 }
 
 // How a search reached a molecule: by this many bonds, of which this was the last.

@@ -5,19 +5,21 @@ import ./amount { Amount }
 import ./locality { Locality }
 import ./mixture { Mixture, Place }
 import ./pattern { Link, Part, Pattern, Test, is_at, locate }
-import ./pieces
+import ./pieces { Piece }
 
 pub type Rate = Amount
 
 // The places are in the rule's left side.
 type Action = release(Place) | bind(Place, Place) | set_state(Place, Size)
 
+// With a local rate, the two pieces of a rule's left side, and which of their matches it takes.
+pub data Pairing { pieces: [Piece; 2], locality: Locality }
+
 pub type Rule {
   pub readonly name: Text,
   pub readonly rate: Rate,
-  pub readonly locality: Locality?,  // If it's none, the rule takes matches of either sort.
+  pub readonly pairing: Pairing?,  // If it's none, the rule takes matches of either sort.
   pub readonly left: Pattern,
-  pub readonly piece_parts: List<List<Size>>,  // With a locality, the parts in each left piece.
   right: ProofOnly<Pattern>,
   // How many matches of the left side are one and the same match of the rule.
   pub readonly symmetry: i128,
@@ -27,6 +29,7 @@ pub type Rule {
 }
   claim every action in @actions { action.is_within(@left) }
   claim are_sides(@left, @right) and is_plan(@actions, @left, @right)
+  claim if @pairing is some(paired) { paired.pieces[..] == pieces.split(@left) }
 
 pub table RuleError   | message: Str {
   different_molecules | "both sides need the same molecules, in the same order"
@@ -130,6 +133,11 @@ fn overlay(left: Pattern, right: Pattern) -> Pattern {
   both
 }
 
+fn pairing_of(left: Pattern, locality: Locality) -> Pairing {
+  [first, second] = pieces.split(left) else fail RuleError.not_two_pieces
+  Pairing { pieces: [first, second], locality }
+}
+
 pub fn Rule.new(
   name: Str,
   left: Pattern,
@@ -141,20 +149,14 @@ pub fn Rule.new(
   claim if succeeds { result.left == left and result.right == right }
 
   check_sides(left, right)
-  var piece_parts = List<List<Size>>()
-  if locality is not none {
-    piece_parts = pieces.split(left).map(piece => piece.members)
-    if piece_parts.size != 2 { fail RuleError.not_two_pieces }
-  }
-
+  pairing = locality.map(wanted => pairing_of(left, wanted))
   both = overlay(left, right)
   symmetry = pieces.symmetry(both) else fail RuleError.too_symmetric
   Rule {
     name,
     rate,
-    locality,
+    pairing,
     left,
-    piece_parts,
     right: proof_only(right),
     symmetry,
     twins: if symmetry > 1 and pieces.is_one_piece(left) {

@@ -53,7 +53,7 @@ pub type Simulation {
   claim @left_sides.size == @model.rules.size
     and every at, rule in @model.rules { @left_sides[at].whole == rule.left }
   claim @shares.size == @model.rules.size and every at, rule in @model.rules {
-    is_share_for(@shares[at], rule.locality, @left_sides[at], @tethers)
+    is_share_for(@shares[at], rule.pairing?.locality, @left_sides[at], @tethers)
   }
   claim @shapes.size == @model.shapes.size
     and every at, shape in @model.shapes { @shapes[at].whole == shape.piece.form }
@@ -74,13 +74,13 @@ pub fn Simulation.new(take model: Model, seed: u64) -> Simulation {
   var tethers = Tethers(), shares = List<Share?>()
   for at, rule in model.rules {
     invariant shares.size == at and every done in 0..at {
-      is_share_for(shares[done], model.rules[done].locality, left_sides[done], tethers)
+      is_share_for(shares[done], model.rules[done].pairing?.locality, left_sides[done], tethers)
     }
 
-    shares.push(rule.locality.map(wanted => {
-      [first, second] = left_sides[at].pieces else panic("a rule with a locality has two pieces")
-      tether = Tether { forms: [first.form, second.form], max_bonds: wanted.max_bonds }
-      Share { sort: wanted.sort, tether_id: tethers.track(tether, mixture) }
+    shares.push(rule.pairing.map(paired => {
+      Locality { sort, max_bonds } = paired.locality
+      tether = Tether { forms: [paired.pieces[0].form, paired.pieces[1].form], max_bonds }
+      Share { sort, tether_id: tethers.track(tether, mixture) }
     }))
   }
 
@@ -111,7 +111,7 @@ fn distinct_count(found: i128, symmetry: i128) -> i128 {
 
 pub fn Simulation.match_count(self, rule: Size) -> i128 {
   spec found = result * @model.rules[rule].symmetry
-  claim if @model.rules[rule].locality is none { found == @counts[@left_sides[rule].term_id] }
+  claim if @model.rules[rule].pairing is none { found == @counts[@left_sides[rule].term_id] }
 
   // A match that isn't counted as local is counted as plain.
   claim if @shares[rule] is some(share) {

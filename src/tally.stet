@@ -52,6 +52,7 @@ pub type Tracked {
   form_ids: List<Size>,
 }
   claim pieces.is_split(@pieces, @whole) and every piece in @pieces { piece.form.is_well_formed() }
+  claim @pieces == pieces.split(@whole)
   claim if pieces.is_connected(@whole) { @pieces.size == 1 }
 
 pub spec fn Tally.is_current(self, mixture: Mixture) -> Bool { @census.is_current(mixture) }
