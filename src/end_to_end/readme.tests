@@ -2,8 +2,20 @@
 import server/scenarios
 import ../main { expect_output }
 
+const readme: Str = embed "../../README.md"
+const hopper: Str = embed "../../examples/hopper.rules"
 const walker: Str = embed "../../examples/walker.rules"
 const tethered: Str = embed "../../examples/tethered.rules"
+
+fn is_shown(text: Str) -> Bool { readme.replace("\n    ", "\n").contains(text) }
+
+test "the first model is shown whole, and runs as shown" with scenarios {
+  options = "--until 8 --samples 4 --seed 1"
+  expected = "time,at_start,arrived\n0,100,0\n2,14,31\n4,0,74\n6,0,95\n8,0,99\n"
+  expect is_shown(hopper)
+  expect is_shown("$ tmp/walkers run examples/hopper.rules {options}\n{expected}")
+  expect_output(hopper, "run m.rules {options}", expected)
+}
 
 test "check gives each rule its own matches and activity" with scenarios {
   expected = """
