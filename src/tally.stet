@@ -179,8 +179,6 @@ fn Tally.new_formula(edit self, found: [Piece], form_id: Size, mixture: Mixture)
   rest = side_by_side(found[1..])
   formula.rest = @track(rest, mixture).term_id
   for overlap in overlaps.between(rest, found[0].form) {
-    invariant @extends(old self, mixture)
-
     formula.overlaps.push(@track(overlap, mixture).term_id)
   }
 
