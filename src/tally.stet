@@ -202,7 +202,7 @@ pub fn Tally.update(edit self, mixture: Mixture, changed: [Place]) {
 
 // Returns the number of matches for each term id, counting symmetric ones separately. It's none if
 // there are too many to count.
-pub fn Tally.counts(self) -> List<i128>? {
+pub inline fn Tally.counts(self) -> List<i128>? {
   claim every mixture: Mixture {
     if @is_current(mixture) and result is some(found) { @are_fresh(found, mixture) }
   }
